@@ -2,7 +2,7 @@
 import extra/tui
 import server/scenarios { HostProcess, becomes_true, run_command, start_command }
 
-const gala = `{"title": "Gala", "causes": [{"name": "Roof", "goal": 1000}]}`
+const gala = `{"title": "Gala", "date": "2027-01-08", "causes": [{"name": "Roof", "goal": 1000}]}`
 
 fn on_the_night(scene: fn()) {
   scenarios.run(main, autostart: false, files: [("appeal.json", gala)], scene)

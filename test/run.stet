@@ -24,7 +24,10 @@ fn main() {
     input_permit: exec.any_input(),
   }
 
-  io.save("appeal.json", `{"title": "Gala", "causes": [{"name": "Roof", "goal": 1000}]}`)
+  io.save(
+    "appeal.json",
+    `{"title": "Gala", "date": "2027-01-08", "causes": [{"name": "Roof", "goal": 1000}]}`,
+  )
   :started(child) = exec.start("{program} appeal.json", options) else panic("it didn't start")
   terminal = Exec.stream(child, :input) else panic("it has no terminal")
   var screen = tui.Pane.new(80, 24, 0)
