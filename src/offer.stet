@@ -17,6 +17,10 @@ pub data Scope {
   until: WallTime? = none,
 }
 
+pub fn Scope.has_started(self, now: WallTime) -> Bool { not (@from is some(start) and now < start) }
+
+pub fn Scope.has_expired(self, now: WallTime) -> Bool { @until is some(end) and end <= now }
+
 // What the covered gifts have to reach to win a bonus.
 pub type Milestone = donors(DonorCount) | total(Amount)
 

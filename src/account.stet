@@ -1,0 +1,101 @@
+// What one sponsor pays as gifts arrive. An account sees only donors' gifts, and never what any
+// other sponsor has paid.
+import ./gift { Donors, Gift }
+import ./money { Amount, Money }
+import ./offer { Offer, Percent, Sponsor }
+
+// One offer, with the gifts that it has covered and what it has paid for them. Donors are counted
+// only while a bonus is waiting for them.
+pub type Progress {
+  pub readonly offer: Offer,
+  pub readonly given: Money = 0,
+  pub readonly donors: Donors,
+  pub readonly paid: Money = 0,
+}
+  // **No offer pays beyond its cap.**
+  claim 0 <= @paid <= @offer.cap
+  claim @given >= 0
+  // **Only donors' money earns anything.** A match pays no more than its share of that, and a bonus
+  // pays nothing until the donors reach its milestone.
+  claim match @offer.reward {
+    :share(percent, _) => @paid.units * 100 <= @given.units * percent
+    :bonus(:donors(count)) => @paid == 0 or @donors.count >= count
+    :bonus(:total(total)) => @paid == 0 or @given >= total
+  }
+
+pub fn Progress.unspent(self) -> Money { @offer.cap - @paid }
+
+pub fn Progress.is_won(self) -> Bool {
+  match @offer.reward {
+    :share(_, _) => false
+    :bonus(:donors(count)) => @donors.count >= count
+    :bonus(:total(total)) => @given >= total
+  }
+}
+
+// A fraction of a cent is dropped, so that a sponsor never pays more than the promised rate.
+fn share_of(amount: Amount, percent: Percent, per_gift: Amount?) -> Money {
+  share = Money.units(amount.units * percent / 100)
+  if per_gift is some(most) { min(share, most) } else { share }
+}
+
+// Returns what the offer pays for this gift, when its sponsor has `room` left to spend.
+fn Progress.add(edit self, gift: Gift, room: Money) -> Money {
+  require room >= 0
+
+  claim 0 <= result <= room and @paid == old @paid + result and @offer == old @offer
+  claim if gift.is_in(@offer.scope) {
+    @given == old @given + gift.amount
+  } else {
+    @given == old @given and result == 0
+  }
+
+  if not gift.is_in(@offer.scope) { return 0 }
+  if @offer.reward is :bonus(:donors(_)) and not @is_won() { @donors.add(gift) }
+  @given += gift.amount
+
+  earned: Money = match @offer.reward {
+    :share(percent, per_gift) => share_of(gift.amount, percent, per_gift)
+    :bonus(_) => if @is_won() { @offer.cap } else { 0 }
+  }
+
+  payment = min(earned, min(@unspent(), room))
+  @paid += payment
+  payment
+}
+
+pub type Account {
+  pub readonly name: Text,
+  pub readonly cap: Amount?,
+  pub readonly offers: List<Progress>,
+  pub readonly paid: Money = 0,
+}
+  claim @paid == @offers.sum(progress => progress.paid)
+  // **No sponsor pays beyond their cap.**
+  claim if @cap is some(most) { @paid <= most }
+
+pub fn Account.new(sponsor: Sponsor) -> Account {
+  claim result.paid == 0
+
+  offers = sponsor.offers.map(terms => Progress { offer: terms, donors: Donors.new() })
+  Account { name: sponsor.name, cap: sponsor.cap, offers }
+}
+
+// The most that one of the sponsor's offers can still pay.
+pub fn Account.left(self, progress: Progress) -> Money {
+  if @cap is some(most) { min(progress.unspent(), most - @paid) } else { progress.unspent() }
+}
+
+// Returns what the sponsor pays for this gift. Their offers draw on their cap in the listed order.
+pub fn Account.add(edit self, gift: Gift) -> Money {
+  claim result >= 0 and @paid == old @paid + result
+
+  before = @paid
+  for index in 0..@offers.size {
+    room = @left(@offers[index])
+    payment = @offers[index].add(gift, room)
+    @paid += payment
+  }
+
+  @paid - before
+}
