@@ -2,7 +2,7 @@
 // other sponsor has paid.
 import ./gift { Donors, Gift }
 import ./money { Amount, Money }
-import ./offer { Offer, Percent, Sponsor }
+import ./offer { Offer, Percent, Scope, Sponsor }
 
 // One offer, with the gifts that it has covered and what it has paid for them. Donors are counted
 // only while a bonus is waiting for them.
@@ -39,16 +39,21 @@ fn share_of(amount: Amount, percent: Percent, per_gift: Amount?) -> Money {
   if per_gift is some(most) { min(share, most) } else { share }
 }
 
+spec fn Progress.has_counted(self, gift: Gift, before: Progress) -> Bool {
+  @offer == before.offer
+    and if gift.is_in(@offer.scope) {
+      @given == before.given + gift.amount
+    } else {
+      @given == before.given and @paid == before.paid
+    }
+}
+
 // Returns what the offer pays for this gift, when its sponsor has `room` left to spend.
 fn Progress.add(edit self, gift: Gift, room: Money) -> Money {
   require room >= 0
 
-  claim 0 <= result <= room and @paid == old @paid + result and @offer == old @offer
-  claim if gift.is_in(@offer.scope) {
-    @given == old @given + gift.amount
-  } else {
-    @given == old @given and result == 0
-  }
+  claim 0 <= result <= room and @paid == old @paid + result
+  claim @has_counted(gift, old self)
 
   if not gift.is_in(@offer.scope) { return 0 }
   if @offer.reward is :bonus(:donors(_)) and not @is_won() { @donors.add(gift) }
@@ -74,8 +79,20 @@ pub type Account {
   // **No sponsor pays beyond their cap.**
   claim if @cap is some(most) { @paid <= most }
 
+// The account holds the sponsor's own promises, and each offer has counted just these gifts.
+pub spec fn Account.follows(self, sponsor: Sponsor, gifts: [Gift]) -> Bool {
+  @cap == sponsor.cap and @offers.size == sponsor.offers.size and every index, progress in @offers {
+    progress.offer == sponsor.offers[index]
+      and progress.given.units == covered_cents(progress.offer.scope, gifts)
+  }
+}
+
+spec fn covered_cents(scope: Scope, gifts: [Gift]) -> Int {
+  gifts.sum(gift => if gift.is_in(scope) { gift.amount.units } else { 0 })
+}
+
 pub fn Account.new(sponsor: Sponsor) -> Account {
-  claim result.paid == 0
+  claim result.paid == 0 and result.follows(sponsor, [])
 
   offers = sponsor.offers.map(terms => Progress { offer: terms, donors: Donors.new() })
   Account { name: sponsor.name, cap: sponsor.cap, offers }
@@ -89,6 +106,7 @@ pub fn Account.left(self, progress: Progress) -> Money {
 // Returns what the sponsor pays for this gift. Their offers draw on their cap in the listed order.
 pub fn Account.add(edit self, gift: Gift) -> Money {
   claim result >= 0 and @paid == old @paid + result
+  claim @has_counted(gift, old self)
 
   before = @paid
   for index in 0..@offers.size {
@@ -98,4 +116,23 @@ pub fn Account.add(edit self, gift: Gift) -> Money {
   }
 
   @paid - before
+}
+
+pub spec fn Account.has_counted(self, gift: Gift, before: Account) -> Bool {
+  @cap == before.cap
+    and @offers.size == before.offers.size
+    and every index, progress in @offers { progress.has_counted(gift, before.offers[index]) }
+}
+
+pub proof fn follows_one_more(
+  before: Account,
+  after: Account,
+  sponsor: Sponsor,
+  gifts: [Gift],
+  index: Int,
+) {
+  require 0 <= index < gifts.size
+  require before.follows(sponsor, gifts[..index]), after.has_counted(gifts[index], before)
+
+  claim after.follows(sponsor, gifts[..index + 1])
 }

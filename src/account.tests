@@ -1,4 +1,3 @@
-import ./offer { Scope }
 import ./wall_time { WallTime }
 
 fn giving(amount: Amount, donor: Text? = none, cause: Size = 0, at: Int = 0) -> Gift {

@@ -1,0 +1,101 @@
+// Small generated nights, and a slow model of what sponsors owe for them. The model calls none of
+// the program's rules.
+import time { Date }
+import ./appeal { Appeal, Cause }
+import ./gift { Gift }
+import ./money { Amount, Money }
+import ./offer { Offer, Reward, Scope, Sponsor }
+import ./wall_time { WallTime }
+
+// The ranges are small, so that gifts tie, offers overlap and caps are reached.
+pub type Cents = Int where 1 <= it <= 60
+pub type Second = Int where 0 <= it <= 5
+pub type Few = Int where 0 <= it <= 2
+
+pub data SmallGift { at: Second, donor: Few?, cents: Cents, cause: Few }
+pub type SmallReward = share(halves: Few, per_gift: Cents?) | donors(Second) | total(Cents)
+
+pub data SmallOffer {
+  reward: SmallReward,
+  cap: Cents,
+  cause: Few?,
+  min_gift: Cents?,
+  from: Second?,
+  until: Second?,
+}
+
+pub data SmallSponsor { cap: Cents?, offers: List<SmallOffer> }
+
+fn amount(cents: Int) -> Amount { Money.units(cents) }
+
+pub fn SmallGift.full(self) -> Gift {
+  Gift {
+    at: WallTime(@at),
+    donor: @donor.map(n => "donor {n}"),
+    amount: amount(@cents),
+    cause: @cause,
+  }
+}
+
+fn SmallOffer.full(self) -> Offer {
+  reward: Reward = match @reward {
+    :share(halves, per_gift) => :share(50 * (halves + 1), per_gift.map(cents => amount(cents)))
+    :donors(count) => :bonus(:donors(count + 1))
+    :total(cents) => :bonus(:total(amount(2 * cents)))
+  }
+
+  scope = Scope {
+    cause: @cause,
+    min_gift: @min_gift.map(cents => amount(cents)),
+    from: @from.map(at => WallTime(at)),
+    until: @until.map(at => WallTime(at)),
+  }
+
+  Offer { reward, cap: amount(2 * @cap), scope }
+}
+
+pub fn appeal_of(small: [SmallSponsor]) -> Appeal {
+  sponsors = small.map(sponsor => Sponsor {
+    name: "Bank",
+    cap: sponsor.cap.map(cents => amount(3 * cents)),
+    offers: sponsor.offers.map(terms => terms.full()),
+  })
+
+  causes = ["Roof", "Youth", "Pantry"].map(name => Cause { name, goal: 1 })
+  Appeal { title: "Gala", date: Date { year: 1969, month: 12, day: 31 }, causes, sponsors }
+}
+
+fn covers(scope: Scope, given: Gift) -> Bool {
+  (scope.cause else given.cause) == given.cause
+    and (scope.min_gift else given.amount) <= given.amount
+    and (scope.from else given.at) <= given.at
+    and given.at < (scope.until else (given.at + 1))
+}
+
+fn cents_earned(terms: Offer, gifts: [Gift]) -> Int {
+  covered = gifts.filter(given => covers(terms.scope, given))
+  people = Set.of(covered.filter_map(given => given.donor)).size
+    + covered.count(given => given.donor is none)
+  match terms.reward {
+    :share(percent, per_gift) => covered.sum(given => {
+      min(given.amount.units * percent / 100, per_gift?.units else Int.max_value())
+    })
+    :bonus(:donors(count)) => if people >= count { terms.cap.units } else { 0 }
+    :bonus(:total(total)) => if covered.sum(given => given.amount) >= total {
+      terms.cap.units
+    } else {
+      0
+    }
+  }
+}
+
+// A sponsor's bill, worked out from the whole list at once.
+pub fn owed(sponsor: Sponsor, gifts: [Gift]) -> Money {
+  cents = sponsor.offers.sum(terms => min(cents_earned(terms, gifts), terms.cap.units))
+  Money.units(min(cents, sponsor.cap?.units else cents))
+}
+
+// What a gift adds to all the bills.
+pub fn unlocked_by(sponsors: [Sponsor], gifts: [Gift], index: Size) -> Money {
+  sponsors.sum(sponsor => owed(sponsor, gifts[..index + 1]) - owed(sponsor, gifts[..index]))
+}

@@ -1,0 +1,22 @@
+import ./model { SmallGift, SmallSponsor }
+
+test "a tally agrees with the model to the cent" (
+  sponsors: List<SmallSponsor>,
+  small: List<SmallGift>,
+) {
+  plan = model.appeal_of(sponsors)
+  gifts = small.map(each => each.full())
+  tally = Tally.new(plan, gifts)
+  expect tally.accounts.map(each => each.paid)
+    == plan.sponsors.map(sponsor => model.owed(sponsor, gifts))
+
+  var funds = List.filled(3, Fund {})
+  for index, given in gifts {
+    unlocked = model.unlocked_by(plan.sponsors, gifts, index)
+    expect tally.unlocked[index] == unlocked
+    funds[given.cause].given += given.amount
+    funds[given.cause].matched += unlocked
+  }
+
+  expect tally.funds == funds
+}
