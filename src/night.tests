@@ -1,0 +1,45 @@
+import ./samples { night_of, sponsor }
+import ./tally { Fund }
+
+fn doubling() -> Text { sponsor("Bank", [`"percent": 100, "cap": 100`]) }
+
+test "an earlier gift is matched first, even if it was entered later" {
+  night = night_of([doubling()], ["19:05,Bo,80,youth", "19:00,Ann,70,Roof"])
+  expect night.tally.funds == [Fund { given: 70, matched: 70 }, Fund { given: 80, matched: 30 }]
+  expect night.raised() == 250
+}
+
+test "gifts that have the same time are matched in the list's order" {
+  night = night_of([doubling()], ["19:00,Bo,80,Youth", "19:00,Ann,70,Roof"])
+  expect night.tally.funds == [Fund { given: 70, matched: 20 }, Fund { given: 80, matched: 80 }]
+}
+
+test "a pledge waits for its time" {
+  lines: [Str] = ["20:00,Ann,70,Roof"]
+  early = night_of([], lines, "19:59:59")
+  expect early.raised() == 0 and early.pledges[0].standing is :waiting(_)
+  expect night_of([], lines, "20:00").raised() == 70
+}
+
+test "a donor is known by name, however it's spaced or capitalized" {
+  expect night_of([], ["19:00,Zoë Li,1,Roof", "19:00,ZOË  LI,1,Youth"]).donor_count == 1
+  line = "19:00,{each("", "Anon", "anonymous")},1,Roof"
+  expect night_of([], [line, line]).donor_count == 2
+}
+
+test "a withdrawn pledge doesn't make a donor" {
+  night = night_of([sponsor("Lee", [`"bonus": 9, "at_donor": 1`])], ["19:00,Ann,0,Roof"])
+  expect night.pledges[0].standing == :withdrawn and night.donor_count == 0 and night.raised() == 0
+}
+
+test "a row with a mistake counts nowhere, and says why" {
+  (line, reason) = each(
+    ("19:00,Ann,50,Rof", `there's no cause called "Rof"`),
+    ("19:00,Ann,50", `there's no cause called ""`),
+    ("19:00,Ann,-50,Roof", `"-50" isn't an amount like 1,250.50`),
+    ("7pm,Ann,50,Roof", `"7pm" isn't a time like 19:30`),
+    ("19:00,Ann,1,000,Roof", "it has more cells than the first row"),
+  )
+  night = night_of([doubling()], [line, "19:01,Bo,5,Roof"])
+  expect night.pledges[0].standing == :faulty(reason) and night.raised() == 10
+}
