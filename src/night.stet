@@ -42,6 +42,15 @@ pub fn Night.new(take plan: Appeal, rows: [Row], now: WallTime) -> Night {
 
 pub fn Night.raised(self) -> Money { @tally.funds.sum(fund => fund.total()) }
 
+// Whether the same pledges would be counted at this time.
+pub fn Night.holds_at(self, now: WallTime) -> Bool {
+  @pledges.all(pledge => match pledge.standing {
+    :counted(given) => given.at <= now
+    :waiting(given) => now < given.at
+    :withdrawn | :faulty(_) => true
+  })
+}
+
 fn standing_of(row: Row, plan: Appeal, now: WallTime) -> Standing {
   if row.overflows { return :faulty("it has more cells than the first row") }
   pledged = read_gift(row.cells, plan) catch e { return :faulty(e.message) }

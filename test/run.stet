@@ -28,7 +28,9 @@ fn main() {
     "appeal.json",
     `{"title": "Gala", "date": "2027-01-08", "causes": [{"name": "Roof", "goal": 1000}]}`,
   )
-  :started(child) = exec.start("{program} appeal.json", options) else panic("it didn't start")
+  io.save("pledges.csv", "time,donor,amount,cause\n")
+  :started(child) =
+    exec.start("{program} appeal.json pledges.csv", options) else panic("it didn't start")
   terminal = Exec.stream(child, :input) else panic("it has no terminal")
   var screen = tui.Pane.new(80, 24, 0)
   wait_for(terminal, edit screen, "$1,000")

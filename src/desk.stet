@@ -1,0 +1,55 @@
+// Keeps a Night up to date with the two files, which other people may be changing.
+import io
+import ./appeal { Appeal }
+import ./night { Night }
+import ./pledge_list
+import ./problem { Problem }
+import ./wall_time { WallTime }
+
+// A file, and the last text in it that made sense. The screen's state is copied for each event, so
+// whatever grows with the list is Frozen.
+type Followed { path: Path, text: Frozen<Text>? = none }
+
+// Returns none if the file is as it was. The whole text is compared, since a correction may leave
+// the file's size and time the same.
+fn Followed.reread<T: Owned>(edit self, parse: fn(Str) -> T fails Problem) -> T? {
+  text = io.read_text(@path) catch e { fail Problem { message: e.unquoted() } }
+  if @text is some(last) and last.value == text { return none }
+  parsed = parse(text) catch e { fail Problem { message: "{@path.display()}: {e.message}" } }
+  @text = Frozen.of(text)
+  parsed
+}
+
+// `warnings` says which files can't be read at present, and why.
+pub type Desk {
+  appeal_file: Followed,
+  list_file: Followed,
+  pub readonly night: Frozen<Night>,
+  pub readonly now: WallTime,
+  pub readonly warnings: List<Text> = [],
+}
+
+pub fn Desk.open(take appeal_path: Path, take list_path: Path, now: WallTime) -> Desk {
+  var appeal_file = Followed { path: appeal_path }, list_file = Followed { path: list_path }
+  plan = appeal_file.reread(Appeal.parse) else panic("a first reading is new")
+  rows = list_file.reread(pledge_list.rows) else panic("a first reading is new")
+  Desk { appeal_file, list_file, night: Frozen.of(Night.new(plan, rows, now)), now }
+}
+
+// A file that can't be read, as in the middle of an edit, leaves its last good contents in force.
+pub fn Desk.refresh(edit self, now: WallTime) {
+  (@now, @warnings) = (now, [])
+  new_plan = @appeal_file.reread(Appeal.parse) catch e {
+    @warnings.push(e.message)
+    none
+  }
+
+  new_rows = @list_file.reread(pledge_list.rows) catch e {
+    @warnings.push(e.message)
+    none
+  }
+
+  if new_plan is none and new_rows is none and @night.holds_at(now) { return }
+  rows = new_rows else @night.pledges.map(pledge => pledge.row)
+  @night = Frozen.of(Night.new(new_plan else copy @night.appeal, rows, now))
+}
