@@ -54,12 +54,12 @@ test "it says why it can't start" with scenarios {
 test "the screen follows the list, and the clock" with scenarios {
   on_the_night(() => {
     program = start()
-    expect shows(program, "$60 of $1,000")
+    expect shows(program, "6% of $1,000")
     write_file("pledges.csv", list_text(["19:00,Ann,40,Roof", "20:00:10,Bo,5,Youth"]))
-    expect shows(program, "$80 of $1,000") and shows(program, "$0 of $500")
+    expect shows(program, "8% of $1,000") and shows(program, " 0% of $500")
     scenarios.wait(9s)
-    expect shows(program, "$10 of $500")
+    expect shows(program, "2% of $500")
     write_file("pledges.csv", "")
-    expect shows(program, "pledges.csv: it's empty") and shows(program, "$80 of $1,000")
+    expect shows(program, "pledges.csv: it's empty") and shows(program, "8% of $1,000")
   })
 }

@@ -32,3 +32,5 @@ pub fn WallTime.written(self, date: Date) -> Text {
   text = "{clock.hour.zero_pad(2)}:{clock.minute.zero_pad(2)}{seconds}"
   if WallTime.parse(text, date) == self { text } else { "{time.date(moment)} {text}" }
 }
+
+pub fn WallTime.to_minute(self) -> WallTime { self - WallTime(Int(self).floor_mod(60)) }

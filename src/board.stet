@@ -1,0 +1,85 @@
+// The page that the room sees.
+import extra/term_ui as ui
+import extra/tui { Run, Style }
+import ./money { dollars }
+import ./night { Night }
+import ./thermometer { cause_color, gold, matched_fill }
+
+const bold = Style { bold: true }
+const cause_columns = 16
+const turn_time = 8s
+
+pub fn show(night: Night) {
+  grand_total(night)
+  thermometers(night)
+  ui.separator()
+  latest_gifts(night, 2)
+}
+
+// Returns the range of items to show. If there isn't room for them all, they take turns, since
+// nobody is there to scroll.
+fn in_turn(count: Size, room: Size) -> (Size, Size) {
+  if count <= max(room, 1) { return (0, count) }
+  turns = count.ceil_div(max(room, 1))
+  turn = ui.elapsed().ms() / turn_time.ms() % turns
+  (count * turn / turns, count * (turn + 1) / turns)
+}
+
+fn grand_total(night: Night) {
+  given = dollars(night.tally.funds.sum(fund => fund.given))
+  matched = dollars(night.tally.funds.sum(fund => fund.matched))
+  ui.label("{dollars(night.raised())} raised", style: bold, align: :center)
+  runs: List<Run> = [
+    Run { text: "█ {given} from {night.donor_count.with_noun("donor", "donors")}   " },
+    Run { text: "{matched_fill} {matched} from sponsors", style: gold },
+  ]
+  ui.styled_text(runs, align: :center)
+}
+
+fn thermometers(night: Night) {
+  ui.with_size((columns, _) => ui.row(height: :fill, () => {
+    (first, end) = in_turn(night.appeal.causes.size, columns / cause_columns)
+    for index in first..end { ui.column(width: :fill, () => cause_column(night, index)) }
+  }))
+}
+
+fn cause_column(night: Night, index: Size) {
+  cause = night.appeal.causes[index]
+  fund = night.tally.funds[index]
+  color = cause_color(index)
+  ui.canvas((edit frame) => thermometer.draw(edit frame, fund, cause.goal, color))
+  ui.label(cause.name, style: Style { color, bold: true }, align: :center)
+  ui.label(dollars(fund.total()), style: bold, align: :center)
+  ui.label(
+    "{fund.total().units * 100 / cause.goal.units}% of {dollars(cause.goal)}",
+    align: :center,
+  )
+}
+
+fn latest_gifts(night: Night, count: Size) {
+  ui.column(height: :fixed(count), () => {
+    if night.arrivals.is_empty() { ui.label("Who will be the first to give?") }
+    for index in reverse max(night.arrivals.size - count, 0)..night.arrivals.size {
+      gift_line(night, index)
+    }
+  })
+}
+
+fn gift_line(night: Night, index: Size) {
+  arrival = night.arrivals[index]
+  gift = arrival.gift
+  donor = if gift.donor is none { "Someone" } else { night.pledges[arrival.pledge].row.cells.donor }
+  unlocked = night.tally.unlocked[index]
+  var runs: List<Run> = [
+    Run { text: "{donor} gave {dollars(gift.amount)} to " },
+    Run {
+      text: night.appeal.causes[gift.cause].name,
+      style: Style { color: cause_color(gift.cause) },
+    },
+  ]
+  if unlocked > 0 {
+    runs.push(Run { text: " and unlocked {dollars(unlocked)}", style: gold })
+  }
+
+  ui.styled_text(runs, wraps: false)
+}

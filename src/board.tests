@@ -1,0 +1,35 @@
+import ./samples { night_of, sponsor }
+
+fn drawn(night: Night, size: (Int, Int) = (80, 22), elapsed: Duration = 0s) -> Text {
+  var session = ui.Session.new(size)
+  session.advance(elapsed)
+  session.render((edit provider) => with ui.View = edit provider { show(night) }).text()
+}
+
+fn under_way() -> Night {
+  bank =
+    sponsor("Bank", [`"percent": 100, "cap": 500, "cause": "Roof"`, `"bonus": 25, "at_donor": 4`])
+  night_of([bank], ["19:00,Ann,200,Roof", "19:01,,499.99,Youth"])
+}
+
+test "the board shows the totals and the latest gifts" {
+  expect drawn(under_way()).contains(
+    each(
+      "$899.99 raised",
+      "█ $699.99 from 2 donors   ▓ $200 from sponsors",
+      "40% of $1,000",
+      "99% of $500",
+      "Ann gave $200 to Roof and unlocked $200",
+      "Someone gave $499.99 to Youth",
+    )
+  )
+}
+
+test "causes take turns on a narrow screen" {
+  expect drawn(under_way(), (25, 22)).contains("40% of $1,000")
+  expect drawn(under_way(), (25, 22), turn_time).contains("99% of $500")
+}
+
+test "a board of any size can be drawn" (columns: u8, rows: u8) {
+  _ = drawn(under_way(), (Int(columns), Int(rows)))
+}
