@@ -3,6 +3,7 @@
 import ./gift { Donors, Gift }
 import ./money { Amount, Money }
 import ./offer { Offer, Percent, Scope, Sponsor }
+import ./wall_time { WallTime }
 
 // One offer, with the gifts that it has covered and what it has paid for them. Donors are counted
 // only while a bonus is waiting for them.
@@ -101,6 +102,15 @@ pub fn Account.new(sponsor: Sponsor) -> Account {
 // The most that one of the sponsor's offers can still pay.
 pub fn Account.left(self, progress: Progress) -> Money {
   if @cap is some(most) { min(progress.unspent(), most - @paid) } else { progress.unspent() }
+}
+
+pub type Status = upcoming(start: WallTime) | open | won | used_up | expired
+
+pub fn Account.status(self, progress: Progress, now: WallTime) -> Status {
+  if progress.is_won() and progress.paid > 0 { return :won }
+  if @left(progress) == 0 { return :used_up }
+  if progress.offer.scope.has_expired(now) { return :expired }
+  if progress.offer.scope.from is some(start) and now < start { :upcoming(start) } else { :open }
 }
 
 // Returns what the sponsor pays for this gift. Their offers draw on their cap in the listed order.

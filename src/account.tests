@@ -1,5 +1,3 @@
-import ./wall_time { WallTime }
-
 fn giving(amount: Amount, donor: Text? = none, cause: Size = 0, at: Int = 0) -> Gift {
   Gift { at: WallTime(at), donor, amount, cause }
 }

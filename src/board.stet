@@ -3,15 +3,21 @@ import extra/term_ui as ui
 import extra/tui { Run, Style }
 import ./money { dollars }
 import ./night { Night }
+import ./offers_view
 import ./thermometer { cause_color, gold, matched_fill }
+import ./wall_time { WallTime }
 
 const bold = Style { bold: true }
 const cause_columns = 16
 const turn_time = 8s
 
-pub fn show(night: Night) {
+pub fn show(night: Night, now: WallTime) {
   grand_total(night)
-  thermometers(night)
+  ui.row(height: :fill, () => {
+    thermometers(night)
+    offers(night, now)
+  })
+
   ui.separator()
   latest_gifts(night, 2)
 }
@@ -54,6 +60,22 @@ fn cause_column(night: Night, index: Size) {
     "{fund.total().units * 100 / cause.goal.units}% of {dollars(cause.goal)}",
     align: :center,
   )
+}
+
+fn offers(night: Night, now: WallTime) {
+  count = night.tally.accounts.sum(sponsor => sponsor.offers.size)
+  if count == 0 { return }
+
+  ui.with_size(width: :percent(38), (_, rows) => ui.column(gap: 1, padding: (1, 0), () => {
+    (first, end) = in_turn(count, (rows + 1) / (offers_view.brief_rows + 1))
+    var index = 0
+    for sponsor in night.tally.accounts {
+      for progress in sponsor.offers {
+        if first <= index < end { offers_view.brief(sponsor, progress, night.appeal, now) }
+        index += 1
+      }
+    }
+  }))
 }
 
 fn latest_gifts(night: Night, count: Size) {

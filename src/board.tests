@@ -1,9 +1,11 @@
-import ./samples { night_of, sponsor }
+import ./samples { at, night_of, sponsor }
 
 fn drawn(night: Night, size: (Int, Int) = (80, 22), elapsed: Duration = 0s) -> Text {
   var session = ui.Session.new(size)
   session.advance(elapsed)
-  session.render((edit provider) => with ui.View = edit provider { show(night) }).text()
+  session
+    .render((edit provider) => with ui.View = edit provider { show(night, at("20:00")) })
+    .text()
 }
 
 fn under_way() -> Night {
@@ -25,9 +27,16 @@ test "the board shows the totals and the latest gifts" {
   )
 }
 
+test "offers stand beside the thermometers, and take turns on a short screen" {
+  expect drawn(under_way())
+    .contains(each("Doubles gifts to Roof", "$300 left", "$25 at the 4th donor"))
+  expect not drawn(under_way(), (80, 13)).contains("$25 at the 4th donor")
+  expect drawn(under_way(), (80, 13), turn_time).contains("$25 at the 4th donor")
+}
+
 test "causes take turns on a narrow screen" {
-  expect drawn(under_way(), (25, 22)).contains("40% of $1,000")
-  expect drawn(under_way(), (25, 22), turn_time).contains("99% of $500")
+  expect drawn(under_way(), (40, 22)).contains("40% of $1,000")
+  expect drawn(under_way(), (40, 22), turn_time).contains("99% of $500")
 }
 
 test "a board of any size can be drawn" (columns: u8, rows: u8) {

@@ -46,11 +46,11 @@ fn HallClock.now(self) -> WallTime {
 
 fn run(options: Options) -> ui.Ending {
   hall = HallClock.starting_at(options.at)
-  var state = Desk.open(options.appeal.path(), options.pledges.path(), hall.now())
+  var app = view.App.new(Desk.open(options.appeal.path(), options.pledges.path(), hall.now()))
   (ending, received) = terminal.full_screen(time_to_stop, screen => with ScreenIo = screen.io() {
-    ui.run(edit state, (edit draft, edit provider) => with ui.View = edit provider {
-      if ui.every("refresh", refresh_interval) { draft.refresh(hall.now()) }
-      view.show(draft)
+    ui.run(edit app, (edit draft, edit provider) => with ui.View = edit provider {
+      if ui.every("refresh", refresh_interval) { draft.desk.refresh(hall.now()) }
+      view.show(edit draft)
     })
   }) catch e {
     fail Problem { message: "can't use the terminal: {e}" }

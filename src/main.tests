@@ -63,3 +63,13 @@ test "the screen follows the list, and the clock" with scenarios {
     expect shows(program, "pledges.csv: it's empty") and shows(program, "8% of $1,000")
   })
 }
+
+test "o shows what each sponsor pays, and b goes back to the board" with scenarios {
+  on_the_night(() => {
+    program = start()
+    program.type_text("o")
+    expect shows(program, "Bank pays $30")
+    program.type_text("b")
+    expect shows(program, "$60 raised")
+  })
+}

@@ -3,14 +3,32 @@ import extra/term_ui as ui
 import extra/tui { Style }
 import ./board
 import ./desk { Desk }
+import ./offers_view
 
-pub fn show(desk: Desk) {
+table Page | key: Char {
+  board    | 'b'
+  offers   | 'o'
+}
+
+pub type App { pub desk: Desk, page: Page = :board }
+
+pub fn App.new(take desk: Desk) -> App { App { desk } }
+
+pub fn show(edit app: App) {
   ui.column(height: :fill, padding: (1, 0), () => {
-    heading(desk)
-    board.show(desk.night.value)
-    warnings(desk)
+    heading(app.desk)
+    match app.page {
+      :board => board.show(app.desk.night.value, app.desk.now)
+      :offers => offers_view.page(app.desk.night.value, app.desk.now)
+    }
+
+    warnings(app.desk)
     ui.key_help()
   })
+
+  for page in Page.all {
+    if page != app.page and ui.is_pressed(:char(page.key), help: page.name) { app.page = page }
+  }
 
   if ui.is_pressed(:char('q'), help: "quit") { ui.quit() }
 }

@@ -1,0 +1,57 @@
+// The offers: in brief beside the thermometers, and in full on the treasurer's page.
+import extra/term_ui as ui
+import extra/tui { Style }
+import ./account { Account, Progress, Status }
+import ./appeal { Appeal }
+import ./money { dollars }
+import ./night { Night }
+import ./wall_time { WallTime }
+import ./wording
+
+table status_style(status: Status) -> Style {
+  :upcoming(_)         => Style { color: :cyan }
+  :open                => Style { color: :green, bold: true }
+  :won                 => Style { color: :yellow, bold: true }
+  :used_up or :expired => Style { dim: true }
+}
+
+fn status_label(sponsor: Account, progress: Progress, plan: Appeal, now: WallTime) {
+  ui.label(
+    wording.status(sponsor, progress, plan, now),
+    style: status_style(sponsor.status(progress, now)),
+  )
+}
+
+// The most rows that `brief` takes.
+pub const brief_rows = 4
+
+pub fn brief(sponsor: Account, progress: Progress, plan: Appeal, now: WallTime) {
+  is_over = sponsor.status(progress, now) is :used_up | :expired
+  ui.column(style: Style { dim: is_over }, () => {
+    ui.label(sponsor.name, style: Style { bold: true })
+    ui.column(
+      height: :at_most(brief_rows - 2),
+      () => ui.text(wording.headline(progress.offer, plan)),
+    )
+    status_label(sponsor, progress, plan, now)
+  })
+}
+
+pub fn page(current: Night, now: WallTime) {
+  ui.scroll("offers", () => {
+    if current.tally.accounts.is_empty() { ui.label("There are no sponsors yet.") }
+    for sponsor in current.tally.accounts { statement(sponsor, current.appeal, now) }
+  })
+}
+
+fn statement(sponsor: Account, plan: Appeal, now: WallTime) {
+  limit: Text = if sponsor.cap is some(cap) { " of at most {dollars(cap)}" } else { "" }
+  ui.separator()
+  ui.text("{sponsor.name} pays {dollars(sponsor.paid)}{limit}", style: Style { bold: true })
+  for progress in sponsor.offers {
+    ui.row(gap: 2, padding: (2, 0), () => {
+      ui.text(wording.full_terms(progress.offer, plan), width: :fill)
+      status_label(sponsor, progress, plan, now)
+    })
+  }
+}

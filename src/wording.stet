@@ -1,0 +1,78 @@
+// Offers, in the words that the room reads.
+import ./account { Account, Progress }
+import ./appeal { Appeal }
+import ./money { dollars }
+import ./offer { Offer, Scope }
+import ./wall_time { WallTime }
+
+// A start or an end is counted down for this long.
+const countdown_seconds = 600
+
+pub fn ordinal(number: Int) -> Text {
+  suffix = match (number % 100, number % 10) {
+    (11..=13, _) => "th"
+    (_, 1) => "st"
+    (_, 2) => "nd"
+    (_, 3) => "rd"
+    else => "th"
+  }
+
+  "{number.with_commas()}{suffix}"
+}
+
+// The words that go after "gifts", such as " of $50+ to Roof".
+pub fn conditions(scope: Scope, plan: Appeal) -> Text {
+  var text = ""
+  if scope.min_gift is some(least) { text += " of {dollars(least)}+" }
+  if scope.cause is some(cause) { text += " to {plan.causes[cause].name}" }
+  text
+}
+
+pub fn headline(terms: Offer, plan: Appeal) -> Text {
+  which = conditions(terms.scope, plan)
+  match terms.reward {
+    :share(percent, per_gift) => {
+      verb: Text = match percent {
+        100 => "Doubles"
+        200 => "Triples"
+        else => "Adds {percent}% to"
+      }
+
+      limit: Text = if per_gift is some(most) { ", adding up to {dollars(most)} each" } else { "" }
+      "{verb} gifts{which}{limit}"
+    }
+    :bonus(:donors(count)) => "{dollars(terms.cap)} at the {ordinal(count)} donor{which}"
+    :bonus(:total(total)) => "{dollars(terms.cap)} at {dollars(total)} in gifts{which}"
+  }
+}
+
+pub fn full_terms(terms: Offer, plan: Appeal) -> Text {
+  var text = headline(terms, plan)
+  if terms.scope.from is some(start) { text += ", from {start.written(plan.date)}" }
+  if terms.scope.until is some(end) { text += ", until {end.written(plan.date)}" }
+  text
+}
+
+pub fn status(sponsor: Account, progress: Progress, plan: Appeal, now: WallTime) -> Text {
+  paid = dollars(progress.paid)
+  match sponsor.status(progress, now) {
+    :upcoming(start) => "Starts {soon(start, plan, now)}"
+    :open => {
+      left = "{dollars(sponsor.left(progress))} left"
+      if progress.offer.scope.until is some(end) {
+        "{left}, ends {soon(end, plan, now)}"
+      } else {
+        left
+      }
+    }
+    :won => "Won, paid {paid}"
+    :used_up => "Ran out, paid {paid}"
+    :expired => "Expired, paid {paid}"
+  }
+}
+
+fn soon(at: WallTime, plan: Appeal, now: WallTime) -> Text {
+  seconds = Int(at - now)
+  if seconds > countdown_seconds { return "at {at.written(plan.date)}" }
+  "in {seconds / 60}:{(seconds % 60).zero_pad(2)}"
+}

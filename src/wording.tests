@@ -1,0 +1,46 @@
+import ./samples { at, night_of, sponsor }
+
+expect [1, 2, 3, 4, 11, 22, 113, 1_000].map(ordinal).join(" ")
+  == "1st 2nd 3rd 4th 11th 22nd 113th 1,000th"
+
+test "every term of an offer is put into words" {
+  (fields, words) = each(
+    (`"percent": 100, "cap": 9, "cause": "Roof", "min_gift": 50`, "Doubles gifts of $50+ to Roof"),
+    (
+      `"percent": 200, "cap": 9, "from": "19:00", "until": "21:00"`,
+      "Triples gifts, from 19:00, until 21:00",
+    ),
+    (`"percent": 25, "cap": 9, "per_gift": 5`, "Adds 25% to gifts, adding up to $5 each"),
+    (`"bonus": 9, "at_donor": 100`, "$9 at the 100th donor"),
+    (`"bonus": 9, "at_total": 100, "cause": "Youth"`, "$9 at $100 in gifts to Youth"),
+  )
+  plan = night_of([sponsor("Bank", [fields])], []).appeal
+  expect full_terms(plan.sponsors[0].offers[0], plan) == words
+}
+
+fn statuses(offers: [Str], cap: Str, clock: Str) -> List<Text> {
+  night = night_of([sponsor("Bank", offers, cap)], ["20:10,Ann,40,Roof"], clock)
+  bank = night.tally.accounts[0]
+  bank.offers.map(progress => status(bank, progress, night.appeal, at(clock)))
+}
+
+test "an offer starts, counts down and expires" {
+  (clock, words) = each(
+    ("19:00", "Starts at 20:00"),
+    ("19:59:59", "Starts in 0:01"),
+    ("20:00", "$100 left, ends at 21:00"),
+    ("20:58:55", "$60 left, ends in 1:05"),
+    ("21:00", "Expired, paid $40"),
+  )
+  expect statuses(
+    [`"percent": 100, "cap": 100, "from": "20:00", "until": "21:00"`],
+    "null",
+    clock,
+  )[0] == words
+}
+
+test "all of a sponsor's offers run out with the sponsor's cap" {
+  offers = [`"bonus": 10, "at_donor": 1`, `"percent": 100, "cap": 99`, `"bonus": 5, "at_donor": 1`]
+  expect statuses(offers, "30", "21:00")
+    == ["Won, paid $10", "Ran out, paid $20", "Ran out, paid $0"]
+}
