@@ -1,7 +1,8 @@
 // The page that the room sees.
 import extra/term_ui as ui
 import extra/tui { Run, Style }
-import ./money { dollars }
+import ./gift { Gift }
+import ./money { Amount, dollars }
 import ./night { Night }
 import ./offers_view
 import ./thermometer { cause_color, gold, matched_fill }
@@ -11,10 +12,11 @@ const bold = Style { bold: true }
 const cause_columns = 16
 const turn_time = 8s
 
-pub fn show(night: Night, now: WallTime) {
+// `ask` is the size of the next gift that the host is asking for.
+pub fn show(night: Night, now: WallTime, ask: Amount) {
   grand_total(night)
   ui.row(height: :fill, () => {
-    thermometers(night)
+    thermometers(night, now, ask)
     offers(night, now)
   })
 
@@ -42,10 +44,15 @@ fn grand_total(night: Night) {
   ui.styled_text(runs, align: :center)
 }
 
-fn thermometers(night: Night) {
+fn thermometers(night: Night, now: WallTime, ask: Amount) {
   ui.with_size((columns, _) => ui.row(height: :fill, () => {
     (first, end) = in_turn(night.appeal.causes.size, columns / cause_columns)
-    for index in first..end { ui.column(width: :fill, () => cause_column(night, index)) }
+    for index in first..end {
+      ui.column(width: :fill, () => {
+        cause_column(night, index)
+        next_gift(night, Gift { at: now, donor: none, amount: ask, cause: index })
+      })
+    }
   }))
 }
 
@@ -58,6 +65,16 @@ fn cause_column(night: Night, index: Size) {
   ui.label(dollars(fund.total()), style: bold, align: :center)
   ui.label(
     "{fund.total().units * 100 / cause.goal.units}% of {dollars(cause.goal)}",
+    align: :center,
+  )
+}
+
+fn next_gift(night: Night, next: Gift) {
+  unlocked = night.tally.would_unlock(next)
+  style = if unlocked > 0 { Style { ..gold, bold: true } } else { Style { dim: true } }
+  ui.label(
+    "{dollars(next.amount)} → {dollars(next.amount + unlocked)}",
+    style: style,
     align: :center,
   )
 }

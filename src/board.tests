@@ -4,7 +4,7 @@ fn drawn(night: Night, size: (Int, Int) = (80, 22), elapsed: Duration = 0s) -> T
   var session = ui.Session.new(size)
   session.advance(elapsed)
   session
-    .render((edit provider) => with ui.View = edit provider { show(night, at("20:00")) })
+    .render((edit provider) => with ui.View = edit provider { show(night, at("20:00"), 400) })
     .text()
 }
 
@@ -25,6 +25,10 @@ test "the board shows the totals and the latest gifts" {
       "Someone gave $499.99 to Youth",
     )
   )
+}
+
+test "each cause shows what the next gift would become" {
+  expect drawn(under_way()).contains(each("$400 → $700", "$400 → $400"))
 }
 
 test "offers stand beside the thermometers, and take turns on a short screen" {

@@ -73,3 +73,14 @@ test "o shows what each sponsor pays, and b goes back to the board" with scenari
     expect shows(program, "$60 raised")
   })
 }
+
+test "+ and - change the size of the next gift" with scenarios {
+  on_the_night(() => {
+    program = start()
+    expect shows(program, "$100 → $170")
+    program.type_text("-----+")
+    expect shows(program, "$25 → $50")
+    program.type_text("++++++++++-")
+    expect shows(program, "$5,000 → $5,070")
+  })
+}

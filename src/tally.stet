@@ -80,3 +80,11 @@ fn Tally.add(edit self, gift: Gift) {
   @funds[gift.cause].matched += matched
   @unlocked.push(matched)
 }
+
+// What the sponsors would pay if this gift came next.
+pub fn Tally.would_unlock(self, gift: Gift) -> Money {
+  @accounts.sum(account => {
+    var trial = copy account
+    trial.add(gift)
+  })
+}

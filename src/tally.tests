@@ -14,6 +14,7 @@ test "a tally agrees with the model to the cent" (
   for index, given in gifts {
     unlocked = model.unlocked_by(plan.sponsors, gifts, index)
     expect tally.unlocked[index] == unlocked
+    expect Tally.new(plan, gifts[..index]).would_unlock(given) == unlocked
     funds[given.cause].given += given.amount
     funds[given.cause].matched += unlocked
   }

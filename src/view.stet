@@ -3,6 +3,7 @@ import extra/term_ui as ui
 import extra/tui { Style }
 import ./board
 import ./desk { Desk }
+import ./money { Amount }
 import ./offers_view
 
 table Page | key: Char {
@@ -10,7 +11,10 @@ table Page | key: Char {
   offers   | 'o'
 }
 
-pub type App { pub desk: Desk, page: Page = :board }
+// The sizes of gift that the host can ask for.
+const asks: [Amount; 10] = [10, 25, 50, 100, 250, 500, 1_000, 2_500, 5_000, 10_000]
+
+pub type App { pub desk: Desk, page: Page = :board, ask_index: Size = 3 }
 
 pub fn App.new(take desk: Desk) -> App { App { desk } }
 
@@ -18,7 +22,7 @@ pub fn show(edit app: App) {
   ui.column(height: :fill, padding: (1, 0), () => {
     heading(app.desk)
     match app.page {
-      :board => board.show(app.desk.night.value, app.desk.now)
+      :board => board_page(edit app)
       :offers => offers_view.page(app.desk.night.value, app.desk.now)
     }
 
@@ -31,6 +35,17 @@ pub fn show(edit app: App) {
   }
 
   if ui.is_pressed(:char('q'), help: "quit") { ui.quit() }
+}
+
+fn board_page(edit app: App) {
+  board.show(app.desk.night.value, app.desk.now, asks[app.ask_index])
+  if ui.is_pressed(:char('+'), help: "ask more") or ui.is_pressed(:up) {
+    app.ask_index = min(app.ask_index + 1, asks.size - 1)
+  }
+
+  if ui.is_pressed(:char('-'), help: "ask less") or ui.is_pressed(:down) {
+    app.ask_index = max(app.ask_index - 1, 0)
+  }
 }
 
 fn heading(desk: Desk) {
