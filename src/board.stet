@@ -2,6 +2,7 @@
 import extra/term_ui as ui
 import extra/tui { Run, Style }
 import ./gift { Gift }
+import ./host
 import ./money { Amount, dollars }
 import ./night { Night }
 import ./offers_view
@@ -22,6 +23,7 @@ pub fn show(night: Night, now: WallTime, ask: Amount) {
 
   ui.separator()
   latest_gifts(night, 2)
+  host_line(night, now)
 }
 
 // Returns the range of items to show. If there isn't room for them all, they take turns, since
@@ -121,4 +123,11 @@ fn gift_line(night: Night, index: Size) {
   }
 
   ui.styled_text(runs, wraps: false)
+}
+
+fn host_line(night: Night, now: WallTime) {
+  ui.row(gap: 1, () => {
+    ui.label(" HOST ", style: Style { bold: true, reverse: true })
+    ui.text(host.line(night, now), style: bold, width: :fill)
+  })
 }

@@ -23,6 +23,7 @@ test "the board shows the totals and the latest gifts" {
       "99% of $500",
       "Ann gave $200 to Roof and unlocked $200",
       "Someone gave $499.99 to Youth",
+      "HOST  2 new donors will win $25 from Bank.",
     )
   )
 }

@@ -23,6 +23,7 @@ pub type Night {
   pub readonly arrivals: List<Arrival>,
   pub readonly tally: Tally,
   pub readonly donor_count: Size,
+  pub readonly median_gift: Amount?,
 }
 
 pub fn Night.new(take plan: Appeal, rows: [Row], now: WallTime) -> Night {
@@ -37,7 +38,9 @@ pub fn Night.new(take plan: Appeal, rows: [Row], now: WallTime) -> Night {
   // The sort is stable, so gifts that have the same time stay in the list's order.
   arrivals.sort_by(arrival => arrival.gift.at)
   totals = Tally.new(plan, arrivals.map(arrival => arrival.gift))
-  Night { appeal: plan, pledges, arrivals, tally: totals, donor_count: donors.count }
+  amounts = arrivals.map(arrival => arrival.gift.amount).sorted()
+  median_gift = amounts.get(amounts.size / 2)
+  Night { appeal: plan, pledges, arrivals, tally: totals, donor_count: donors.count, median_gift }
 }
 
 pub fn Night.raised(self) -> Money { @tally.funds.sum(fund => fund.total()) }
