@@ -2,9 +2,12 @@
 import io
 import ./appeal { Appeal }
 import ./night { Night }
-import ./pledge_list
+import ./pledge_list { Entry, Row }
 import ./problem { Problem }
 import ./wall_time { WallTime }
+
+// How long a save waits for other volunteers' saves. The screen is frozen meanwhile.
+const time_to_wait = 5s
 
 // A file, and the last text in it that made sense. The screen's state is copied for each event, so
 // whatever grows with the list is Frozen.
@@ -32,8 +35,15 @@ pub type Desk {
 pub fn Desk.open(take appeal_path: Path, take list_path: Path, now: WallTime) -> Desk {
   var appeal_file = Followed { path: appeal_path }, list_file = Followed { path: list_path }
   plan = appeal_file.reread(Appeal.parse) else panic("a first reading is new")
+  start_list(list_file.path) catch e { fail Problem { message: e.unquoted() } }
   rows = list_file.reread(pledge_list.rows) else panic("a first reading is new")
   Desk { appeal_file, list_file, night: Frozen.of(Night.new(plan, rows, now)), now }
+}
+
+// Creates the list, unless it's there or another volunteer gets there first.
+fn start_list(path: Path) {
+  if io.exists(path) { return }
+  io.save_new(path, pledge_list.empty) catch io.Error { reason: :exists, .. } {}
 }
 
 // A file that can't be read, as in the middle of an edit, leaves its last good contents in force.
@@ -52,4 +62,26 @@ pub fn Desk.refresh(edit self, now: WallTime) {
   if new_plan is none and new_rows is none and @night.holds_at(now) { return }
   rows = new_rows else @night.pledges.map(pledge => pledge.row)
   @night = Frozen.of(Night.new(new_plan else copy @night.appeal, rows, now))
+}
+
+// Puts a new or corrected pledge in the list. After a failure, the same entry can be tried again.
+pub fn Desk.enter(edit self, edit entry: Entry) {
+  _ = night.read_gift(entry.cells, @night.appeal)
+
+  var attempt: Row? = none
+  io.update(@list_file.path, wait: time_to_wait, contents => {
+    bytes = contents else fail io.error(@list_file.path, :missing)
+    text = bytes.utf8() else fail io.error(@list_file.path, :not_utf8)
+    (changed, row) = pledge_list.with_entry(text, entry)
+    attempt = row
+    changed.into_bytes()
+  }) catch e {
+    if attempt is some(row) { entry.attempts.push(row) }
+    match e {
+      Problem(refusal) => fail refusal
+      io.Error(error) => fail Problem { message: error.unquoted() }
+    }
+  }
+
+  @refresh(@now)
 }

@@ -1,4 +1,8 @@
+import sim
 import system { FakeDisk }
+import ./model { Few }
+import ./money { Money }
+import ./pledge_list { Cells }
 import ./samples { appeal_text, at, list_text, sponsor }
 
 with Fs, Disk, FileInfo, FileControl = FakeDisk.new()
@@ -51,4 +55,82 @@ test "pledges are still followed while the appeal's file has a mistake" {
     desk.refresh(at("20:00"))
     expect desk.night.value.raised() == 50 and desk.warnings[0].starts_with("appeal.json: line 1")
   }
+}
+
+fn pledge_from(donor: Str) -> Entry {
+  Entry { cells: Cells { time: "19:30", donor, amount: "10", cause: "Roof" } }
+}
+
+fn listed_donors() -> List<Text> {
+  pledge_list.rows(io.read_text("pledges.csv")).map(row => row.cells.donor)
+}
+
+test "a pledge that wouldn't count is refused" {
+  var desk = desk_with([]), entry = pledge_from("Bo")
+  entry.cells.cause = "Rof"
+  expect desk.enter(edit entry) fails Problem { message: `there's no cause called "Rof"` }
+  expect listed_donors().is_empty()
+}
+
+test "a list that has gone missing isn't replaced by a list of one" {
+  var desk = desk_with(["19:00,Ann,50,Roof"]), entry = pledge_from("Bo")
+  io.remove("pledges.csv")
+  expect desk.enter(edit entry) fails Problem { message: "pledges.csv: no such file or folder" }
+  expect not io.exists("pledges.csv")
+}
+
+// A pledge of 0 is a withdrawn one.
+type Cents = Int where 0 <= it <= 6_000
+data Typed { minute: Few, donor: Few, cents: Cents, is_for_roof: Bool }
+
+fn Typed.cells(self) -> Cells {
+  Cells {
+    time: "19:0{@minute}",
+    donor: ["", "Ann", "Bo"][@donor],
+    amount: Money.units(@cents).text(),
+    cause: if @is_for_roof { "Roof" } else { "Youth" },
+  }
+}
+
+fn Desk.type_in(edit self, typed: Typed, original: Row? = none) {
+  var entry = Entry { cells: typed.cells(), original }
+  @enter(edit entry)
+}
+
+test "correcting pledges gives the same night as entering them correctly" (
+  pledges: List<(Typed, Typed?)>,
+) {
+  io.save("appeal.json", appeal_text([
+    sponsor("Bank", [`"percent": 33, "cap": 20`, `"bonus": 15, "at_donor": 3`], "30"),
+    sponsor("Lee", [`"percent": 100, "cap": 50, "cause": "Roof", "until": "19:02"`]),
+    sponsor("Mill", [`"bonus": 7, "at_total": 60, "from": "19:01"`]),
+  ]))
+
+  var careful = Desk.open("appeal.json", "careful.csv", at("20:00"))
+  var hasty = Desk.open("appeal.json", "hasty.csv", at("20:00"))
+  for (right, mistake) in pledges {
+    careful.type_in(right)
+    hasty.type_in(mistake else right)
+  }
+
+  for index, (right, mistake) in reverse pledges {
+    if mistake is not none { hasty.type_in(right, hasty.night.pledges[index].row) }
+  }
+
+  expect hasty.night.value == careful.night.value
+}
+
+test "a pledge is listed once, however its saves fail" {
+  var desk = desk_with(["19:00,Ann,50,Roof"]), entry = pledge_from("Bo"), is_saved = false
+  simulate(
+    () => for _ in 0..2 {
+      desk.enter(edit entry) catch _ { continue }
+      is_saved = true
+      break
+    }
+  )
+
+  if not is_saved { desk.enter(edit entry) }
+  Disk.restart(Sim.below(9))
+  expect listed_donors() == ["Ann", "Bo"]
 }

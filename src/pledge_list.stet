@@ -77,3 +77,52 @@ pub fn rows(text: Str) -> List<Row> {
 
   found
 }
+
+// A spreadsheet needs the byte-order mark to read accented names.
+pub const empty = "\u{feff}time,donor,amount,cause\n"
+
+// A pledge on its way into the list. `original` is the row that it corrects, as the volunteer saw
+// it. A save that reports a failure may still have happened, so `attempts` has the rows that
+// earlier tries may have left.
+pub data Entry { cells: Cells = Cells {}, original: Row? = none, attempts: List<Row> = [] }
+
+// Returns the list with the entry in it, and the entry's row. A correction keeps its place.
+pub fn with_entry(text: Str, entry: Entry) -> (Text, Row) {
+  target = rows(text).first_where(row => row == entry.original or entry.attempts.has(row))?.number
+  if target is none and entry.original is not none {
+    fail Problem { message: "someone else has changed or moved this pledge, so open it again" }
+  }
+
+  strict = repaired(text)
+  writer = csv.Writer.for_people(',')
+  changed = csv.with_changes(strict, writer, changes(strict, entry.cells, target)) catch _ {
+    panic("the list has just been read, and has the row")
+  }
+
+  written = rows(changed)
+  row = written.last_where(row => target is none or row.number == target)
+    else panic("a pledge isn't blank")
+  (changed, row)
+}
+
+// Writes the cells over the `target` row, or else in a new last row.
+fn changes(text: Str, cells: Cells, target: Size?) -> List<csv.Change> {
+  var reader = csv.reader(text, ',')
+  columns = Columns.read(edit reader)
+  placed = [
+    (columns.time, cells.time),
+    (columns.donor, cells.donor),
+    (columns.amount, cells.amount),
+    (columns.cause, cells.cause),
+  ]
+  number = target else {
+    var row = List.filled(columns.count, Text())
+    for (column, value) in placed { row[column] = value }
+    return [:append(row)]
+  }
+
+  var edits = placed.map(((column, value)) => csv.Change.set(number, column, value))
+  while reader.row_number < number and next_row(edit reader) {}
+  for overflow in columns.count..reader.row.size { edits.push(:set(number, overflow, "")) }
+  edits
+}

@@ -26,3 +26,39 @@ test "a file whose rows can't be told apart is refused" {
 
   expect rows(listing("19:00,\"Ann,50,Roof\n19:01,Bo,5,Roof\n")) fails Problem { .. }
 }
+
+test "a pledge is added in the list's own layout" {
+  text = "\u{feff}\"Cause\",Table,Donor,Amount,Time\r\nYouth,7,Bo,5,18:00"
+  ending = each("", "\r\n")
+  expect with_entry(text + ending, Entry { cells: ann })
+    == ("{text}\r\nRoof,,Ann,50,19:00{ending}", Row { number: 3, cells: ann })
+}
+
+test "a correction leaves other rows and columns alone" {
+  text = "time,donor,amount,cause,table\n19:00,Ann,5,Roof,7\n19:00,Ann,5,Roof,8\n"
+  expect with_entry(text, Entry { cells: ann, original: rows(text)[1] }).0
+    == text.replace("5,Roof,8", "50,Roof,8")
+}
+
+test "a row that's too short or too long can be corrected" {
+  text = listing(each("19:00,Ann", "19:00,Ann,1,000,Roof\n"))
+  expect with_entry(text, Entry { cells: ann, original: rows(text)[0] }).1
+    == Row { number: 2, cells: ann }
+}
+
+test "a correction to a row that has changed is refused" {
+  entry = Entry { cells: Cells { ..ann, amount: "5" }, original: Row { number: 2, cells: ann } }
+  expect with_entry(listing(each("19:00,Ann,60,Roof", "")), entry) fails Problem { .. }
+}
+
+test "a second try replaces the first, if that reached the list" {
+  (saved, row) = with_entry(empty, Entry { cells: ann })
+  retry = Entry { cells: Cells { ..ann, time: "19:01" }, attempts: [row] }
+  expect with_entry(each(saved, empty), retry).0 == "{empty}19:01,Ann,50,Roof\n"
+}
+
+test "any name reads back, and makes just one row" (name: Text) {
+  donor = each(name, "=1+1", "Li, \"Jo\"\n19:00,Bo,5,Roof")
+  cells = Cells { ..ann, donor: unicode.trim(donor) }
+  expect rows(with_entry(empty, Entry { cells }).0) == [Row { number: 2, cells }]
+}
