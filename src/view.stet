@@ -5,18 +5,27 @@ import ./board
 import ./desk { Desk }
 import ./money { Amount }
 import ./offers_view
+import ./pledges_view
 
 table Page | key: Char {
   board    | 'b'
   offers   | 'o'
+  pledges  | 'p'
 }
 
 // The sizes of gift that the host can ask for.
 const asks: [Amount; 10] = [10, 25, 50, 100, 250, 500, 1_000, 2_500, 5_000, 10_000]
 
-pub type App { pub desk: Desk, page: Page = :board, ask_index: Size = 3 }
+pub type App { pub desk: Desk, page: Page = :board, ask_index: Size = 3, selected: Size = 0 }
 
 pub fn App.new(take desk: Desk) -> App { App { desk } }
+
+fn App.turn_to(edit self, page: Page) {
+  @page = page
+  @select_last_pledge()
+}
+
+fn App.select_last_pledge(edit self) { @selected = max(@desk.night.pledges.size - 1, 0) }
 
 pub fn show(edit app: App) {
   ui.column(height: :fill, padding: (1, 0), () => {
@@ -24,6 +33,7 @@ pub fn show(edit app: App) {
     match app.page {
       :board => board_page(edit app)
       :offers => offers_view.page(app.desk.night.value, app.desk.now)
+      :pledges => pledges_page(edit app)
     }
 
     warnings(app.desk)
@@ -31,7 +41,7 @@ pub fn show(edit app: App) {
   })
 
   for page in Page.all {
-    if page != app.page and ui.is_pressed(:char(page.key), help: page.name) { app.page = page }
+    if page != app.page and ui.is_pressed(:char(page.key), help: page.name) { app.turn_to(page) }
   }
 
   if ui.is_pressed(:char('q'), help: "quit") { ui.quit() }
@@ -48,9 +58,14 @@ fn board_page(edit app: App) {
   }
 }
 
+fn pledges_page(edit app: App) {
+  app.selected = pledges_view.page(app.desk.night.value, app.selected)
+}
+
 fn heading(desk: Desk) {
   ui.row(gap: 2, () => {
     ui.label(desk.night.appeal.title, style: Style { bold: true }, width: :fill)
+    pledges_view.uncounted(desk.night.value)
     ui.label(desk.now.to_minute().written(desk.night.appeal.date))
   })
 }
