@@ -1,5 +1,6 @@
 import sim
 import system { FakeDisk }
+import tasks
 import ./model { Few }
 import ./money { Money }
 import ./pledge_list { Cells }
@@ -133,4 +134,15 @@ test "a pledge is listed once, however its saves fail" {
   if not is_saved { desk.enter(edit entry) }
   Disk.restart(Sim.below(9))
   expect listed_donors() == ["Ann", "Bo"]
+}
+
+test "pledges that are saved at the same moment are all kept" {
+  io.save("appeal.json", appeal_text([]))
+  _ = simulate(only: [], () => tasks.map_index(3, index => {
+    var desk = Desk.open("appeal.json", "pledges.csv", at("20:00"))
+    var entry = pledge_from("Donor {index}")
+    desk.enter(edit entry)
+  }))
+
+  expect listed_donors().sorted() == ["Donor 0", "Donor 1", "Donor 2"]
 }

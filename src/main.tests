@@ -1,6 +1,8 @@
 // These tests run the real main on a simulated machine.
 import extra/tui
-import server/scenarios { HostProcess, becomes_true, run_command, start_command, write_file }
+import server/scenarios {
+  HostProcess, becomes_true, read_file, run_command, start_command, write_file,
+}
 import ./samples { appeal_text, list_text, sponsor }
 
 const arguments = "appeal.json pledges.csv --at 2027-01-08T20:00"
@@ -29,8 +31,8 @@ fn screen(program: HostProcess) -> Text {
   pane.frame(0).text()
 }
 
-fn shows(program: HostProcess, text: Str) -> Bool {
-  becomes_true(3s, () => screen(program).contains(text))
+fn shows(program: HostProcess, text: Str, patience: Duration = 3s) -> Bool {
+  becomes_true(patience, () => screen(program).contains(text))
 }
 
 test "q quits, and Ctrl-C isn't a success" with scenarios {
@@ -82,5 +84,44 @@ test "+ and - change the size of the next gift" with scenarios {
     expect shows(program, "$25 → $50")
     program.type_text("++++++++++-")
     expect shows(program, "$5,000 → $5,070")
+  })
+}
+
+// The simulator may pause a program for seconds at any file operation. These share the machine's
+// clock, since each rehearsal has a clock of its own.
+test "three volunteers can start a list and type at once" with scenarios {
+  on_the_night(() => {
+    volunteers = simulate(only: [], () => {
+      programs = List.filled_by(3, _ => start_command("appeal.json new.csv", has_terminal: true))
+      for program in programs { expect shows(program, "Gala", 1m) }
+      for index, program in programs { program.type_text("a\r{1 << index}\rr\r") }
+      expect becomes_true(1m, () => {
+        // A save gives up if another program is paused in its turn, and the volunteer tries again.
+        for program in programs {
+          if screen(program).contains("it's busy") { program.type_text("\r") }
+        }
+
+        programs.all(program => screen(program).contains("$39 raised"))
+      })
+
+      programs
+    })
+
+    for program in volunteers { program.signal(:kill) }
+    scenarios.power_loss()
+    expect shows(start_command("appeal.json new.csv", has_terminal: true), "$39 raised")
+  })
+}
+
+test "the second of two corrections to a pledge is refused" with scenarios {
+  on_the_night(() => {
+    (first, second) = (start(), start())
+    second.type_text("p\r\t9")
+    expect shows(second, "309")
+    first.type_text("p\r\t0\r")
+    expect shows(first, "$300")
+    second.type_text("\r")
+    expect shows(second, "someone else has changed")
+    expect read_file("pledges.csv") == list_text(["19:00,Ann,300,Roof"])
   })
 }

@@ -3,6 +3,7 @@ import extra/term_ui as ui
 import extra/tui { Style }
 import ./board
 import ./desk { Desk }
+import ./form { Form }
 import ./money { Amount }
 import ./offers_view
 import ./pledges_view
@@ -16,7 +17,13 @@ table Page | key: Char {
 // The sizes of gift that the host can ask for.
 const asks: [Amount; 10] = [10, 25, 50, 100, 250, 500, 1_000, 2_500, 5_000, 10_000]
 
-pub type App { pub desk: Desk, page: Page = :board, ask_index: Size = 3, selected: Size = 0 }
+pub type App {
+  pub desk: Desk,
+  page: Page = :board,
+  ask_index: Size = 3,
+  selected: Size = 0,
+  form: Form? = none,
+}
 
 pub fn App.new(take desk: Desk) -> App { App { desk } }
 
@@ -40,11 +47,20 @@ pub fn show(edit app: App) {
     ui.key_help()
   })
 
+  if ui.is_pressed(:char('a'), help: "add") { app.form = Form.blank() }
   for page in Page.all {
     if page != app.page and ui.is_pressed(:char(page.key), help: page.name) { app.turn_to(page) }
   }
 
   if ui.is_pressed(:char('q'), help: "quit") { ui.quit() }
+  pledge_form(edit app)
+}
+
+fn pledge_form(edit app: App) {
+  edit open = app.form else return
+  outcome = open.show(edit app.desk)
+  if outcome is not :editing { app.form = none }
+  if outcome is :added { app.select_last_pledge() }
 }
 
 fn board_page(edit app: App) {
@@ -60,6 +76,8 @@ fn board_page(edit app: App) {
 
 fn pledges_page(edit app: App) {
   app.selected = pledges_view.page(app.desk.night.value, app.selected)
+  pledge = app.desk.night.pledges.get(app.selected) else return
+  if ui.is_pressed(:enter, help: "correct") { app.form = Form.correcting(pledge.row) }
 }
 
 fn heading(desk: Desk) {

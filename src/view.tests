@@ -6,6 +6,7 @@ import ./samples { appeal_text, at, list_text, sponsor }
 with Fs, Disk, FileInfo, FileControl = FakeDisk.new()
 
 const up = "\x1b[A"
+const clear = "\x15"  // Ctrl-U
 
 type Seat { app: App, session: ui.Session }
 
@@ -45,6 +46,49 @@ test "n goes round the pledges that need fixing" {
 test "every page says how many pledges are left out" {
   var seat = Seat.new(mixed)
   expect seat.press(each("", "o", "p")).text().contains("1 dated later  2 pledges to fix")
+}
+
+fn list_is(lines: [Str]) -> Bool { io.read_text("pledges.csv") == list_text(lines) }
+
+test "a pledge takes a name, an amount and a cause's first letter" {
+  var seat = Seat.new([])
+  expect seat.press("aquentin\r1,250\ry\r")
+    .text()
+    .contains("quentin gave $1,250 to Youth and unlocked $100")
+  expect list_is([`20:00:07,quentin,"1,250",Youth`])
+}
+
+test "letters that fit two causes don't choose one" {
+  var seat = Seat.new([])
+  io.save("appeal.json", appeal_text([]).replace("Youth", "Roof garden"))
+  seat.app.desk.refresh(at("20:00"))
+  expect seat.press("a\r5\rro\r").text().contains(`there's no cause called "ro"`)
+  _ = seat.press("of\r")
+  expect list_is(["20:00,,5,Roof"])
+}
+
+test "a pledge that's refused stays in the form, until Esc drops it" {
+  var seat = Seat.new([])
+  expect seat.press("aAnn\r12,50\rr\r").text().contains(`Can't save: "12,50" isn't an amount`)
+  expect not seat.press("\x1b").text().contains("Ann") and list_is([])
+}
+
+test "a correction keeps its time, and passes the freed match to the next gift" {
+  var seat = Seat.new(["19:00,Ann,500,Roof", "19:01,Bo,80,Youth"])
+  expect seat.press("p{up}\r\t{clear}50\rb")
+    .text()
+    .contains("Bo gave $80 to Youth and unlocked $50")
+  expect list_is(["19:00,Ann,50,Roof", "19:01,Bo,80,Youth"])
+  expect seat.press("p\r\t\t\t{clear}\r").text().contains(`"" isn't a time`)
+}
+
+test "a pledge that a full disk refuses can be saved later" {
+  var seat = Seat.new([])
+  Fs.free_bytes = 0
+  expect seat.press("aAnn\r5\rr\r").text().contains("Can't save: pledges.csv") and list_is([])
+  Fs.free_bytes = 1 << 20
+  _ = seat.press("\r")
+  expect list_is(["20:00:07,Ann,5,Roof"])
 }
 
 test "no keys break a screen of any size" (
