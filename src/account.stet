@@ -12,6 +12,7 @@ pub type Progress {
   pub readonly given: Money = 0,
   pub readonly donors: Donors,
   pub readonly paid: Money = 0,
+  pub readonly last_paid_at: WallTime? = none,
 }
   // **No offer pays beyond its cap.**
   claim 0 <= @paid <= @offer.cap
@@ -67,6 +68,7 @@ fn Progress.add(edit self, gift: Gift, room: Money) -> Money {
 
   payment = min(earned, min(@unspent(), room))
   @paid += payment
+  if payment > 0 { @last_paid_at = gift.at }
   payment
 }
 

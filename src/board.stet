@@ -1,6 +1,7 @@
 // The page that the room sees.
 import extra/term_ui as ui
 import extra/tui { Run, Style }
+import ./big_figures
 import ./gift { Gift }
 import ./host
 import ./money { Amount, dollars }
@@ -11,19 +12,25 @@ import ./wall_time { WallTime }
 
 const bold = Style { bold: true }
 const cause_columns = 16
+const roomy_rows = 32
 const turn_time = 8s
+const celebration_seconds = 20
 
 // `ask` is the size of the next gift that the host is asking for.
 pub fn show(night: Night, now: WallTime, ask: Amount) {
-  grand_total(night)
-  ui.row(height: :fill, () => {
-    thermometers(night, now, ask)
-    offers(night, now)
-  })
+  ui.with_size((columns, rows) => {
+    is_roomy = rows >= roomy_rows
+    grand_total(night, if is_roomy { columns } else { 0 })
+    ui.row(height: :fill, padding: (0, Size(is_roomy)), () => {
+      thermometers(night, now, ask)
+      offers(night, now)
+    })
 
-  ui.separator()
-  latest_gifts(night, 2)
-  host_line(night, now)
+    ui.separator()
+    latest_gifts(night, if is_roomy { 3 } else { 2 })
+    celebration(night, now)
+    host_line(night, now)
+  })
 }
 
 // Returns the range of items to show. If there isn't room for them all, they take turns, since
@@ -35,10 +42,20 @@ fn in_turn(count: Size, room: Size) -> (Size, Size) {
   (count * turn / turns, count * (turn + 1) / turns)
 }
 
-fn grand_total(night: Night) {
+// The total is in big figures if they fit in `big_columns`.
+fn grand_total(night: Night, big_columns: Size) {
   given = dollars(night.tally.funds.sum(fund => fund.given))
   matched = dollars(night.tally.funds.sum(fund => fund.matched))
-  ui.label("{dollars(night.raised())} raised", style: bold, align: :center)
+  raised = dollars(night.raised())
+  if big_figures.columns(raised) <= big_columns {
+    ui.canvas(
+      height: :fixed(big_figures.rows + 1),
+      (edit frame) => big_figures.draw_centered(edit frame, raised, bold),
+    )
+  } else {
+    ui.label("{raised} raised", style: bold, align: :center)
+  }
+
   runs: List<Run> = [
     Run { text: "█ {given} from {night.donor_count.with_noun("donor", "donors")}   " },
     Run { text: "{matched_fill} {matched} from sponsors", style: gold },
@@ -123,6 +140,26 @@ fn gift_line(night: Night, index: Size) {
   }
 
   ui.styled_text(runs, wraps: false)
+}
+
+fn celebration(night: Night, now: WallTime) {
+  var wins = List<Text>()
+  for sponsor in night.tally.accounts {
+    for progress in sponsor.offers {
+      if progress.is_won()
+          and progress.last_paid_at is some(at)
+          and Int(now - at) < celebration_seconds {
+        wins.push("{dollars(progress.paid)} from {sponsor.name}")
+      }
+    }
+  }
+
+  if wins.is_empty() { return }
+  ui.label(
+    " ★ BONUS WON: {wins.join(", ")} ★ ",
+    style: Style { ..gold, bold: true, reverse: true },
+    align: :center,
+  )
 }
 
 fn host_line(night: Night, now: WallTime) {

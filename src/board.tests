@@ -47,3 +47,15 @@ test "causes take turns on a narrow screen" {
 test "a board of any size can be drawn" (columns: u8, rows: u8) {
   _ = drawn(under_way(), (Int(columns), Int(rows)))
 }
+
+test "the total is in big figures where there's room" {
+  expect not drawn(under_way(), (80, 40)).contains("raised")
+  expect drawn(under_way(), (80, 40)).contains("████  ██████  ██████  ██████      ██████  ██████")
+  expect drawn(under_way(), (45, 40)).contains("$899.99 raised")
+}
+
+test "a bonus is celebrated for a while after it's won" {
+  lee = sponsor("Lee", [`"bonus": 25, "at_donor": 1`])
+  expect drawn(night_of([lee], ["19:59:41,Ann,5,Roof"])).contains("BONUS WON: $25 from Lee")
+  expect not drawn(night_of([lee], ["19:59:40,Ann,5,Roof", "20:00,Bo,5,Roof"])).contains("BONUS")
+}
