@@ -108,6 +108,8 @@ pub fn Account.left(self, progress: Progress) -> Money {
 
 pub type Status = upcoming(start: WallTime) | open | won | used_up | expired
 
+pub fn Status.is_over(self) -> Bool { self is :won | :used_up | :expired }
+
 pub fn Account.status(self, progress: Progress, now: WallTime) -> Status {
   if progress.is_won() and progress.paid > 0 { return :won }
   if @left(progress) == 0 { return :used_up }

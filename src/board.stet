@@ -98,20 +98,31 @@ fn next_gift(night: Night, next: Gift) {
   )
 }
 
-fn offers(night: Night, now: WallTime) {
-  count = night.tally.accounts.sum(sponsor => sponsor.offers.size)
-  if count == 0 { return }
+data Listed { sponsor: Size, offer: Size, is_over: Bool }
 
-  ui.with_size(width: :percent(38), (_, rows) => ui.column(gap: 1, padding: (1, 0), () => {
-    (first, end) = in_turn(count, (rows + 1) / (offers_view.brief_rows + 1))
-    var index = 0
-    for sponsor in night.tally.accounts {
-      for progress in sponsor.offers {
-        if first <= index < end { offers_view.brief(sponsor, progress, night.appeal, now) }
-        index += 1
-      }
+// Offers that can still pay come first. Those that are over are shown only in the room that's left.
+fn offers(night: Night, now: WallTime) {
+  var listed = List<Listed>()
+  for sponsor, account in night.tally.accounts {
+    for offer, progress in account.offers {
+      listed.push(Listed { sponsor, offer, is_over: account.status(progress, now).is_over() })
     }
-  }))
+  }
+
+  if listed.is_empty() { return }
+  listed.sort_by(item => item.is_over)
+  live = listed.count(item => not item.is_over)
+
+  ui.with_size(width: :percent(38), (_, rows) => {
+    room = (rows + 1) / (offers_view.brief_rows + 1)
+    (first, end) = in_turn(max(live, min(listed.size, room)), room)
+    ui.column(gap: 1, padding: (1, 0), () => {
+      for item in listed[first..end] {
+        account = night.tally.accounts[item.sponsor]
+        offers_view.brief(account, account.offers[item.offer], night.appeal, now)
+      }
+    })
+  })
 }
 
 fn latest_gifts(night: Night, count: Size) {

@@ -59,3 +59,10 @@ test "a bonus is celebrated for a while after it's won" {
   expect drawn(night_of([lee], ["19:59:41,Ann,5,Roof"])).contains("BONUS WON: $25 from Lee")
   expect not drawn(night_of([lee], ["19:59:40,Ann,5,Roof", "20:00,Bo,5,Roof"])).contains("BONUS")
 }
+
+test "an offer that's over gives its place to one that can still pay" {
+  bank = sponsor("Bank", [`"percent": 100, "cap": 5`, `"percent": 200, "cap": 99`])
+  night = night_of([bank], ["19:00,Ann,5,Roof"])
+  expect drawn(night).contains("Ran out, paid $5")
+  expect drawn(night, (80, 13), each(0s, turn_time)).contains("$89 left")
+}

@@ -17,7 +17,7 @@ data Chance { sponsor: Text, scope: Scope, need: Milestone, prize: Money, may_sh
 fn chance_of(sponsor: Account, index: Size, now: WallTime) -> Chance? {
   progress = sponsor.offers[index]
   :bonus(milestone) = progress.offer.reward else return none
-  if sponsor.status(progress, now) is :won | :used_up | :expired { return none }
+  if sponsor.status(progress, now).is_over() { return none }
 
   need: Milestone = match milestone {
     :donors(count) => :donors(count - progress.donors.count)
