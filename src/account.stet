@@ -41,6 +41,20 @@ fn share_of(amount: Amount, percent: Percent, per_gift: Amount?) -> Money {
   if per_gift is some(most) { min(share, most) } else { share }
 }
 
+// What the offer would pay if this gift came next, were it not for its sponsor's cap.
+fn Progress.due_for(self, gift: Gift) -> Money {
+  claim 0 <= result <= @unspent()
+
+  if not gift.is_in(@offer.scope) { return 0 }
+  wins = match @offer.reward {
+    :share(percent, per_gift) => return min(share_of(gift.amount, percent, per_gift), @unspent())
+    :bonus(:donors(count)) => Int(@donors.is_new(gift)) >= count - @donors.count
+    :bonus(:total(total)) => gift.amount >= total - @given
+  }
+
+  if wins { @unspent() } else { 0 }
+}
+
 spec fn Progress.has_counted(self, gift: Gift, before: Progress) -> Bool {
   @offer == before.offer
     and if gift.is_in(@offer.scope) {
@@ -54,19 +68,14 @@ spec fn Progress.has_counted(self, gift: Gift, before: Progress) -> Bool {
 fn Progress.add(edit self, gift: Gift, room: Money) -> Money {
   require room >= 0
 
+  claim result == min((old self).due_for(gift), room)
   claim 0 <= result <= room and @paid == old @paid + result
   claim @has_counted(gift, old self)
 
   if not gift.is_in(@offer.scope) { return 0 }
+  payment = min(@due_for(gift), room)
   if @offer.reward is :bonus(:donors(_)) and not @is_won() { @donors.add(gift) }
   @given += gift.amount
-
-  earned: Money = match @offer.reward {
-    :share(percent, per_gift) => share_of(gift.amount, percent, per_gift)
-    :bonus(_) => if @is_won() { @offer.cap } else { 0 }
-  }
-
-  payment = min(earned, min(@unspent(), room))
   @paid += payment
   if payment > 0 { @last_paid_at = gift.at }
   payment
@@ -117,19 +126,37 @@ pub fn Account.status(self, progress: Progress, now: WallTime) -> Status {
   if progress.offer.scope.from is some(start) and now < start { :upcoming(start) } else { :open }
 }
 
+// What the sponsor would pay if this gift came next.
+pub fn Account.would_pay(self, gift: Gift) -> Money {
+  due = @offers.sum(progress => progress.due_for(gift))
+  if @cap is some(most) { min(due, most - @paid) } else { due }
+}
+
 // Returns what the sponsor pays for this gift. Their offers draw on their cap in the listed order.
 pub fn Account.add(edit self, gift: Gift) -> Money {
   claim result >= 0 and @paid == old @paid + result
+
+  // **A sponsor pays what the screen said that they would.**
+  claim result == (old self).would_pay(gift)
   claim @has_counted(gift, old self)
 
   before = @paid
   for index in 0..@offers.size {
+    invariant @offers.size == old @offers.size and @cap == old @cap
+    invariant every later in index..@offers.size { identical(@offers[later], (old @offers)[later]) }
+    invariant @paid
+      == capped(before + (old @offers)[..index].sum(progress => progress.due_for(gift)), @cap)
+
     room = @left(@offers[index])
     payment = @offers[index].add(gift, room)
     @paid += payment
   }
 
   @paid - before
+}
+
+spec fn capped(amount: Money, cap: Amount?) -> Money {
+  if cap is some(most) { min(amount, most) } else { amount }
 }
 
 pub spec fn Account.has_counted(self, gift: Gift, before: Account) -> Bool {

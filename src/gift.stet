@@ -17,6 +17,10 @@ pub type Donors { named: Set<Text> = Set(), pub readonly count: Size = 0 }
 
 pub fn Donors.new() -> Donors { Donors {} }
 
+pub fn Donors.is_new(self, gift: Gift) -> Bool {
+  not (gift.donor is some(name) and @named.has(name))
+}
+
 pub fn Donors.add(edit self, gift: Gift) {
   if gift.donor is some(name) and not @named.add(name) { return }
   @count += 1

@@ -83,8 +83,5 @@ fn Tally.add(edit self, gift: Gift) {
 
 // What the sponsors would pay if this gift came next.
 pub fn Tally.would_unlock(self, gift: Gift) -> Money {
-  @accounts.sum(account => {
-    var trial = copy account
-    trial.add(gift)
-  })
+  @accounts.sum(account => account.would_pay(gift))
 }

@@ -1,4 +1,5 @@
-// Types into the built program, PROGRAM, on a terminal of its own, and checks what it draws.
+// Types into the built program, PROGRAM, on a terminal of its own, and checks what it draws. The
+// night is far larger than a real one, with 100,000 pledges and 20 offers.
 import exec
 import io
 import net
@@ -9,9 +10,21 @@ import extra/tui
 // Plays the program's output on `screen`, which is a terminal emulator, until that shows `text`.
 fn wait_for(terminal: net.Conn, edit screen: tui.Pane, text: Str) {
   while not screen.frame(0).text().contains(text) {
-    output = tasks.limit_waits(10s, () => terminal.next()) catch _ { none }
+    output = tasks.limit_waits(60s, () => terminal.next()) catch _ { none }
     _ = screen.push(output else panic("it didn't show {text}, but {screen.frame(0).text()}"))
   }
+}
+
+fn write_large_night() {
+  template = `{"name": "Sponsor NUMBER", "offers": [{"percent": 100, "cap": 1000}, `
+    + `{"bonus": 7, "at_donor": DONOR}]}`
+  sponsors =
+    List.filled_by(10, n => template.replace("NUMBER", "{n}").replace("DONOR", "{100_002 + n}"))
+  head = `{"title": "Gala", "date": "2020-01-08", "causes": [{"name": "Roof", "goal": 1000}]`
+  io.save("appeal.json", head + `, "sponsors": [` + sponsors.join(", ") + "]}")
+
+  rows = List.filled_by(100_000, n => "19:{(n % 60).zero_pad(2)},Donor {n},10,Roof\n")
+  io.save("pledges.csv", "time,donor,amount,cause\n" + rows.join(""))
 }
 
 fn main() {
@@ -24,19 +37,24 @@ fn main() {
     input_permit: exec.any_input(),
   }
 
-  io.save(
-    "appeal.json",
-    `{"title": "Gala", "date": "2027-01-08", "causes": [{"name": "Roof", "goal": 1000}]}`,
-  )
-  io.save("pledges.csv", "time,donor,amount,cause\n")
+  write_large_night()
   :started(child) =
     exec.start("{program} appeal.json pledges.csv", options) else panic("it didn't start")
   terminal = Exec.stream(child, :input) else panic("it has no terminal")
   var screen = tui.Pane.new(80, 24, 0)
-  wait_for(terminal, edit screen, "$1,000")
+  wait_for(terminal, edit screen, "$1,010,000 raised")
+  wait_for(terminal, edit screen, "2 new donors will win $7 from Sponsor 0.")
+
+  // One pledge comes from another program, and one is typed here and then withdrawn.
+  io.append_lines("pledges.csv", "19:30,Ann,20,Roof\n")
+  wait_for(terminal, edit screen, "$1,010,020 raised")
+  terminal.add("aBo\r5\r".bytes)
+  wait_for(terminal, edit screen, "$1,010,032 raised")
+  terminal.add("p\r\t\x7f0\rb".bytes)
+  wait_for(terminal, edit screen, "1 new donor will win $7 from Sponsor 0.")
   terminal.add("q".bytes)
 
   // Read to the end, since it can't end while the terminal's buffer is full.
-  while tasks.limit_waits(10s, () => terminal.next()) is not none {}
+  while tasks.limit_waits(60s, () => terminal.next()) is not none {}
   if not exec.wait_for_end(child) is :exited(0) { panic("it didn't end cleanly") }
 }
