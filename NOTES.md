@@ -7,6 +7,12 @@
 - **Which cause gets a bonus that names none?** The cause of the gift that wins it.
 - **Does sponsors' money count toward a bonus for reaching a total?** No, since that would be
   matching it. It does count toward a cause's goal.
+- **Which bonus is nearest, when one needs donors and another dollars?** The one that needs the least
+  money, with each donor reckoned at the median gift so far, or $50 before the first. The larger
+  prize breaks a tie. A bonus that hasn't started is named only if none is open.
+- **Is the hundredth donor the hundredth person, or the hundredth gift?** The person. People are told
+  apart by name, ignoring case and spacing, so two who share one count once. Each gift from
+  "Anonymous", "Anon" or a blank name is a new donor.
 
 ## Rules that must always hold
 1. Money given for one cause never fills another's thermometer, and nor does what it draws from
@@ -17,3 +23,25 @@
 5. A gift gets everything that it was promised, from every offer that covers it.
 6. What the screen says would win a bonus does win it.
 7. No pledge is lost or entered twice, even when several volunteers type at once.
+
+## Other rules
+- Gifts are counted in order of time, and in the list's order if their times are the same. A
+  correction keeps its row and, unless that's what is corrected, its time.
+- An offer goes by a pledge's time, and not by when either was entered. It covers a gift at exactly
+  `from`, but not one at exactly `until`.
+- A pledge that's dated after the clock waits until then, and the heading counts it as dated later.
+- A match is rounded down to the cent on each gift. The gift that reaches a cap gets what's left.
+- Within one gift, a sponsor's offers draw on the sponsor's cap in the order that they're listed.
+- The host's line says "up to" if the sponsor's other offers could spend their cap first.
+- The next gift on the board is taken to be from a new donor, and includes any bonus that it wins.
+- A row with a mistake counts nowhere until it's fixed, and every page says how many there are.
+- An amount is under $1,000,000,000, and a percentage is a whole number from 1 to 1,000,000. A comma
+  in an amount has to mark thousands, and an hour needs two digits.
+- The list may have other columns, which are kept, and its columns may be in any order.
+- A file that can't be read stops the program from starting, with exit code 1. Later on, its last
+  good contents stay in force under a warning, and no pledge is saved into a list that can't be read.
+- A correction is refused if someone else has changed or moved that row since it was opened.
+- A save waits 5 seconds for other volunteers' saves. If it fails, the pledge stays in the form.
+- Times have no zone, so an hour that's repeated when the clocks go back is the same hour twice.
+- Causes and live offers that don't fit on the board take turns of 8 seconds. Offers that are over
+  are shown there only if there's room. A bonus is celebrated for 20 seconds after the winning gift.
