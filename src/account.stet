@@ -142,8 +142,6 @@ pub fn Account.add(edit self, gift: Gift) -> Money {
 
   before = @paid
   for index in 0..@offers.size {
-    invariant @offers.size == old @offers.size and @cap == old @cap
-    invariant every later in index..@offers.size { identical(@offers[later], (old @offers)[later]) }
     invariant @paid
       == capped(before + (old @offers)[..index].sum(progress => progress.due_for(gift)), @cap)
 

@@ -37,11 +37,6 @@ pub fn Tally.new(appeal: Appeal, gifts: [Gift]) -> Tally {
   }
 
   for index, gift in gifts {
-    invariant tally.funds.size == appeal.causes.size and tally.unlocked.size == index
-    invariant every cause, fund in tally.funds {
-      fund.given.units == cents_for(cause, gifts[..index])
-    }
-
     invariant tally.follows(appeal, gifts[..index])
 
     spec before = tally.accounts
