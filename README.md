@@ -67,11 +67,12 @@ For any other day, write `2027-03-01 14:00`.
 For any offers and any list of gifts:
 
 - No offer pays beyond its cap, and no sponsor beyond theirs.
-- A cause's money from donors is exactly the sum of its own gifts. Neither a gift nor what it
-  unlocks changes another cause's total, and together the causes hold just what the sponsors pay.
+- A cause's money from donors is exactly the sum of its own gifts. Counting a gift and what it
+  unlocks changes no other cause's total, and together the causes hold just what the sponsors pay.
 - Matching money is never matched. A match pays no more than its percentage of the donors' gifts
   that it covers, and a bonus for a total pays nothing until those gifts alone reach it.
-- A sponsor pays for a gift what was previewed for that gift.
+- A sponsor pays for a gift what was previewed for that gift. Adding up the sponsors' previews for
+  the board is only tested.
 - The level that's worked out for a thermometer reaches the top only at the goal.
 
 ## What's only tested
