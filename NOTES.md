@@ -32,7 +32,12 @@
 - A pledge that's dated after the clock waits until then, and the heading counts it as dated later.
 - A match is rounded down to the cent on each gift. The gift that reaches a cap gets what's left.
 - Within one gift, a sponsor's offers draw on the sponsor's cap in the order that they're listed.
-- The host's line says "up to" if the sponsor's other offers could spend their cap first.
+- The host's line names the prize that's left once the winning gifts have drawn on the sponsor's
+  other offers. It says "up to" if larger or other gifts could leave less, and "could win …, if their
+  cap lasts" if they could leave nothing.
+- To find that prize, each cause is tried with gifts of $1 or the bonus's minimum, and for a total,
+  with one gift too. If some of those ways win nothing, the line names the cause or the size that
+  wins. If they all do, the bonus is out of reach, and isn't named.
 - The next gift on the board is taken to be from a new donor, and includes any bonus that it wins.
 - A row with a mistake counts nowhere until it's fixed, and every page says how many there are.
 - An amount is under $1,000,000,000, and a percentage is a whole number from 1 to 1,000,000. A comma

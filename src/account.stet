@@ -2,7 +2,7 @@
 // other sponsor has paid.
 import ./gift { Donors, Gift }
 import ./money { Amount, Money }
-import ./offer { Offer, Percent, Scope, Sponsor }
+import ./offer { DonorCount, Offer, Percent, Scope, Sponsor }
 import ./wall_time { WallTime }
 
 // One offer, with the gifts that it has covered and what it has paid for them. Donors are counted
@@ -50,6 +50,21 @@ fn Progress.due_for(self, gift: Gift) -> Money {
     :share(percent, per_gift) => return min(share_of(gift.amount, percent, per_gift), @unspent())
     :bonus(:donors(count)) => Int(@donors.is_new(gift)) >= count - @donors.count
     :bonus(:total(total)) => gift.amount >= total - @given
+  }
+
+  if wins { @unspent() } else { 0 }
+}
+
+// The same, for this many gifts like this one, each from a new donor.
+fn Progress.due_for_each(self, gift: Gift, count: Int) -> Money {
+  if not gift.is_in(@offer.scope) { return 0 }
+  wins = match @offer.reward {
+    :share(percent, per_gift) => {
+      cents = i128(count) * share_of(gift.amount, percent, per_gift).units
+      return Money.units(Int(min(cents, i128(@unspent().units))))
+    }
+    :bonus(:donors(wanted)) => count >= wanted - @donors.count
+    :bonus(:total(total)) => i128(count) * gift.amount.units >= (total - @given).units
   }
 
   if wins { @unspent() } else { 0 }
@@ -130,6 +145,16 @@ pub fn Account.status(self, progress: Progress, now: WallTime) -> Status {
 pub fn Account.would_pay(self, gift: Gift) -> Money {
   due = @offers.sum(progress => progress.due_for(gift))
   if @cap is some(most) { min(due, most - @paid) } else { due }
+}
+
+// What the bonus at `index` would pay, if it were won by the last of this many gifts like this one,
+// each from a new donor. Offers that are listed before it draw on that last gift first.
+pub fn Account.would_win(self, index: Size, gift: Gift, count: DonorCount) -> Money {
+  whole = @offers[index].unspent()
+  most = @cap else return whole
+  drawn = @offers[..index].sum(other => other.due_for_each(gift, count))
+    + @offers[index + 1..].sum(other => other.due_for_each(gift, count - 1))
+  min(max(most - @paid - drawn, 0), whole)
 }
 
 // Returns what the sponsor pays for this gift. Their offers draw on their cap in the listed order.

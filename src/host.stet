@@ -1,49 +1,18 @@
 // The host's line: the nearest unclaimed bonus, and what would win it.
-import ./account { Account }
 import ./appeal { Appeal }
-import ./money { Amount, Money, dollars }
+import ./chance { Chance, Manner }
+import ./money { Amount, dollars }
 import ./night { Night }
-import ./offer { Milestone, Scope }
 import ./wall_time { WallTime }
 import ./wording
 
 // Stands in for the typical gift until the first one arrives.
 const assumed_gift: Amount = 50
 
-// A bonus that can still be won, by `need` more in gifts that are in `scope`. The prize
-// `may_shrink` if the sponsor's other offers could spend their cap first.
-data Chance { sponsor: Text, scope: Scope, need: Milestone, prize: Money, may_shrink: Bool }
-
-fn chance_of(sponsor: Account, index: Size, now: WallTime) -> Chance? {
-  progress = sponsor.offers[index]
-  :bonus(milestone) = progress.offer.reward else return none
-  if sponsor.status(progress, now).is_over() { return none }
-
-  need: Milestone = match milestone {
-    :donors(count) => :donors(count - progress.donors.count)
-    :total(total) => :total(total - progress.given)
-  }
-
-  demands = sponsor.offers.sum(other => if other.offer.scope.has_expired(now) {
-    Money(0)
-  } else {
-    sponsor.left(other)
-  })
-
-  may_shrink = sponsor.cap is some(cap) and sponsor.paid + demands > cap
-  Chance {
-    sponsor: sponsor.name,
-    scope: progress.offer.scope,
-    need,
-    prize: sponsor.left(progress),
-    may_shrink,
-  }
-}
-
 // The cents that the room would have to give, which lets donors be compared with dollars.
-fn Chance.distance(self, typical: Amount) -> i128 {
-  least = @scope.min_gift?.units else 0
-  match @need {
+fn distance(chance: Chance, typical: Amount) -> i128 {
+  least = chance.scope.min_gift?.units else 0
+  match chance.need {
     :donors(count) => i128(count) * max(typical.units, least)
     :total(total) => max(total.units, least)
   }
@@ -54,30 +23,56 @@ fn nearest(current: Night, now: WallTime) -> Chance? {
   var chances = List<Chance>()
   for sponsor in current.tally.accounts {
     for index in 0..sponsor.offers.size {
-      if chance_of(sponsor, index, now) is some(chance) { chances.push(chance) }
+      if Chance.of(sponsor, index, current.appeal.causes.size, now) is some(chance) {
+        chances.push(chance)
+      }
     }
   }
 
   typical = current.median_gift else assumed_gift
   chances.min_by(
-    chance => (max(chance.scope.from else now, now), chance.distance(typical), -chance.prize)
+    chance => (max(chance.scope.from else now, now), distance(chance, typical), -chance.prize)
   )
 }
 
-fn Chance.sentence(self, plan: Appeal, now: WallTime) -> Text {
+table gifts_in(manner: Manner) -> Str {
+  :any_gifts   => "gifts"
+  :one_gift    => "one gift"
+  :small_gifts => "small gifts"
+}
+
+// The line says "will" only if no other gift could take all of the prize away.
+fn outcome(chance: Chance) -> Text {
+  prize = "{dollars(chance.prize)} from {chance.sponsor}"
+  if chance.assured >= chance.prize { return "will win {prize}" }
+  if chance.assured > 0 {
+    "will win up to {prize}"
+  } else {
+    "could win {prize}, if their cap lasts"
+  }
+}
+
+fn sentence(chance: Chance, plan: Appeal, now: WallTime) -> Text {
   var text = ""
-  if @scope.from is some(start) and now < start { text += "From {start.written(plan.date)}, " }
-  text += match @need {
-    :donors(count) => count.with_noun("new donor", "new donors")
-    :total(total) => "{dollars(total)} more in gifts"
+  if chance.scope.from is some(start) and now < start {
+    text += "From {start.written(plan.date)}, "
   }
 
-  text += wording.conditions(@scope, plan)
-  if @scope.until is some(end) { text += " before {end.written(plan.date)}" }
-  "{text} will win {if @may_shrink { "up to " } else { "" }}{dollars(@prize)} from {@sponsor}."
+  text += match chance.need {
+    :donors(count) => count.with_noun("new donor", "new donors")
+    :total(total) => "{dollars(total)} more in {gifts_in(chance.manner)}"
+  }
+
+  text += wording.conditions(chance.scope, plan)
+  if chance.scope.until is some(end) { text += " before {end.written(plan.date)}" }
+  "{text} {outcome(chance)}."
 }
 
 pub fn line(current: Night, now: WallTime) -> Text {
-  chance = nearest(current, now) else return "There's no bonus left to win."
-  chance.sentence(current.appeal, now)
+  if nearest(current, now) is some(chance) { return sentence(chance, current.appeal, now) }
+  is_any_left = current.tally.accounts.any(sponsor => sponsor.offers.any(progress => {
+    progress.offer.reward is :bonus(_) and not sponsor.status(progress, now).is_over()
+  }))
+
+  if is_any_left { "No bonus is within reach." } else { "There's no bonus left to win." }
 }

@@ -1,5 +1,3 @@
-import ./gift { Gift }
-import ./model { Second, SmallGift, SmallSponsor }
 import ./samples { at, night_of }
 
 const third_donor = `"bonus": 30, "at_donor": 3`
@@ -41,47 +39,48 @@ test "the line promises no more than the sponsor's cap leaves" {
   expect line_for([`"percent": 100, "cap": 99`, third_donor], "129").contains("win $30")
 }
 
-// The least that does what a chance asks.
-fn Chance.winning_gifts(self, now: WallTime) -> List<Gift> {
-  smallest = Gift {
-    at: max(@scope.from else now, now),
-    donor: none,
-    amount: @scope.min_gift else 0.01,
-    cause: @scope.cause else 0,
-  }
-
-  count = match @need {
-    :donors(donors) => donors
-    :total(total) => total.units.ceil_div(smallest.amount.units)
-  }
-
-  List.filled(count, smallest)
+// The host's line after one gift of $400, when Bank's cap is $1,000.
+fn bank_line(offers: [Str]) -> Text {
+  line(night_of([samples.sponsor("Bank", offers, "1000")], ["19:00,Ann,400,Roof"]), at("20:00"))
 }
 
-test "doing what the line asks wins the prize, and one gift fewer doesn't" (
-  small: SmallSponsor,
-  earlier: List<SmallGift>,
-  second: Second,
-) {
-  now = WallTime(second)
-  var sponsor = Account.new(model.appeal_of([small]).sponsors[0])
-  for given in earlier.filter(given => given.at <= second) { _ = sponsor.add(given.full()) }
+const doubling = `"percent": 100, "cap": 1000`
+const at_thousand = `"bonus": 500, "at_total": 1000`
 
-  for index in 0..sponsor.offers.size {
-    chance = chance_of(sponsor, index, now) else continue
+test "a bonus isn't named if the gifts that reach it would spend its sponsor's cap first" {
+  expect bank_line([doubling, at_thousand]) == "No bonus is within reach."
+  expect bank_line([doubling, `"bonus": 500, "at_donor": 601`]) == "No bonus is within reach."
+  expect bank_line([doubling, `"bonus": 5, "at_donor": 3, "min_gift": 300`])
+    == "No bonus is within reach."
+  expect bank_line([doubling, at_thousand, `"bonus": 5, "at_donor": 9, "min_gift": 50`])
+    == "8 new donors of $50+ could win $5 from Bank, if their cap lasts."
+}
 
-    // The appeal's file can't hold an offer that ends before it starts.
-    if chance.scope.from is some(start) and chance.scope.has_expired(start) { continue }
+test "the prize is what's left once the winning gifts have been matched" {
+  expect bank_line([doubling, `"bonus": 500, "at_total": 999.99`])
+    == "$599.99 more in one gift could win $0.01 from Bank, if their cap lasts."
+  expect bank_line([doubling, `"bonus": 500, "at_total": 700`])
+    == "$300 more in gifts could win $300 from Bank, if their cap lasts."
+  expect bank_line([`"percent": 100, "cap": 700`, at_thousand])
+    == "$600 more in gifts will win $300 from Bank."
+}
 
-    var after = copy sponsor
-    for next in chance.winning_gifts(now) {
-      expect after.offers[index].paid == 0
-      _ = after.add(next)
-    }
+test "the line says which gifts would win, if others would win nothing" {
+  (limit, gifts) = each(
+    (`"cause": "Roof"`, "gifts to Youth"),
+    (`"per_gift": 400`, "one gift"),
+    (`"min_gift": 250`, "small gifts"),
+  )
+  expect bank_line(["{doubling}, {limit}", `"bonus": 200, "at_total": 1000`])
+    == "$600 more in {gifts} could win $200 from Bank, if their cap lasts."
+}
 
-    paid = after.offers[index].paid
-    expect after.offers[index].is_won()
-    expect paid == chance.prize
-      or (chance.may_shrink and paid < chance.prize and after.cap == after.paid)
-  }
+test "a match that has expired leaves the bonus whole" {
+  expect bank_line([doubling + `, "until": "20:00"`, at_thousand])
+    == "$600 more in gifts will win $500 from Bank."
+}
+
+test "the largest milestone doesn't overflow" {
+  expect bank_line([doubling, `"bonus": 5, "at_donor": 9223372036854775807, "min_gift": 999999999`])
+    == "No bonus is within reach."
 }

@@ -28,37 +28,39 @@ pub data SmallSponsor { cap: Cents?, offers: List<SmallOffer> }
 
 fn amount(cents: Int) -> Amount { Money.units(cents) }
 
-pub fn SmallGift.full(self) -> Gift {
+// `scale` multiplies every amount.
+pub fn SmallGift.full(self, scale: Int = 1) -> Gift {
   Gift {
     at: WallTime(@at),
     donor: @donor.map(n => "donor {n}"),
-    amount: amount(@cents),
+    amount: amount(scale * @cents),
     cause: @cause,
   }
 }
 
-fn SmallOffer.full(self) -> Offer {
+fn SmallOffer.full(self, scale: Int) -> Offer {
   reward: Reward = match @reward {
-    :share(halves, per_gift) => :share(50 * (halves + 1), per_gift.map(cents => amount(cents)))
+    :share(halves, per_gift) =>
+      :share(50 * (halves + 1), per_gift.map(cents => amount(scale * cents)))
     :donors(count) => :bonus(:donors(count + 1))
-    :total(cents) => :bonus(:total(amount(2 * cents)))
+    :total(cents) => :bonus(:total(amount(2 * scale * cents)))
   }
 
   scope = Scope {
     cause: @cause,
-    min_gift: @min_gift.map(cents => amount(cents)),
+    min_gift: @min_gift.map(cents => amount(scale * cents)),
     from: @from.map(at => WallTime(at)),
     until: @until.map(at => WallTime(at)),
   }
 
-  Offer { reward, cap: amount(2 * @cap), scope }
+  Offer { reward, cap: amount(2 * scale * @cap), scope }
 }
 
-pub fn appeal_of(small: [SmallSponsor]) -> Appeal {
+pub fn appeal_of(small: [SmallSponsor], scale: Int = 1) -> Appeal {
   sponsors = small.map(sponsor => Sponsor {
     name: "Bank",
-    cap: sponsor.cap.map(cents => amount(3 * cents)),
-    offers: sponsor.offers.map(terms => terms.full()),
+    cap: sponsor.cap.map(cents => amount(3 * scale * cents)),
+    offers: sponsor.offers.map(terms => terms.full(scale)),
   })
 
   causes = ["Roof", "Youth", "Pantry"].map(name => Cause { name, goal: 1 })

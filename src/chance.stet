@@ -1,0 +1,111 @@
+// What it would take to win a bonus, and what that would pay. The gifts that win it may also draw
+// on the sponsor's other offers, and so leave less of the sponsor's cap for the bonus, or none.
+import ./account { Account, Progress }
+import ./gift { Gift }
+import ./money { Amount, Money }
+import ./offer { CauseId, DonorCount, Milestone, Scope }
+import ./wall_time { WallTime }
+
+// Smaller gifts could slip past a match by rounding down, but nobody would ask a room for them.
+const small_gift: Amount = 1
+
+// How the money toward a total has to come.
+pub type Manner = any_gifts | one_gift | small_gifts
+
+// A bonus that can still be won, by `need` more in gifts that are in `scope`. The best way of
+// giving those wins `prize`. Whatever else is given meanwhile, they win at least `assured`.
+pub data Chance {
+  sponsor: Text,
+  scope: Scope,
+  need: Milestone,
+  manner: Manner,
+  prize: Money,
+  assured: Money,
+}
+
+// One way to meet a need, and what the bonus would pay for it.
+data Way { cause: CauseId, manner: Manner, prize: Money }
+
+// Returns none unless the offer is a bonus that some way of giving would win.
+pub fn Chance.of(sponsor: Account, index: Size, cause_count: Size, now: WallTime) -> Chance? {
+  progress = sponsor.offers[index]
+  if sponsor.status(progress, now).is_over() { return none }
+  need = try need_of(progress)
+  ways = ways_to_meet(need, sponsor, index, cause_count, now)
+  best = try ways.max_by(way => way.prize)
+  if best.prize == 0 { return none }
+
+  var chance = Chance {
+    sponsor: sponsor.name,
+    scope: progress.offer.scope,
+    need,
+    manner: :any_gifts,
+    prize: best.prize,
+    assured: assured_of(sponsor, progress, now),
+  }
+
+  // Rule out the ways that would win nothing.
+  var losing = ways.filter(way => way.prize == 0)
+  if losing.any(way => way.cause == best.cause) {
+    chance.manner = best.manner
+    losing.retain(way => way.manner == best.manner)
+  }
+
+  if not losing.is_empty() { chance.scope.cause = best.cause }
+  chance
+}
+
+fn need_of(progress: Progress) -> Milestone? {
+  match progress.offer.reward {
+    :share(_, _) => none
+    :bonus(:donors(count)) => Milestone.donors(count - progress.donors.count)
+    :bonus(:total(total)) => Milestone.total(total - progress.given)
+  }
+}
+
+// What the sponsor's cap would leave for this offer, if all their others paid in full first.
+fn assured_of(sponsor: Account, progress: Progress, now: WallTime) -> Money {
+  cap = sponsor.cap else return progress.unspent()
+  demands = sponsor.offers.sum(other => if other.offer.scope.has_expired(now) {
+    Money(0)
+  } else {
+    other.unspent()
+  })
+
+  shortfall = max(sponsor.paid + demands - cap, 0)
+  max(progress.unspent() - shortfall, 0)
+}
+
+// Tries each cause that the bonus covers, with gifts that come as soon as it's open.
+fn ways_to_meet(
+  need: Milestone,
+  sponsor: Account,
+  index: Size,
+  cause_count: Size,
+  now: WallTime,
+) -> List<Way> {
+  scope = sponsor.offers[index].offer.scope
+  var ways = List<Way>()
+  for (manner, amount, count) in splits(need, scope.min_gift else 0.01) {
+    for cause in 0..cause_count {
+      next = Gift { at: max(scope.from else now, now), donor: none, amount, cause }
+      if next.is_in(scope) {
+        ways.push(Way { cause, manner, prize: sponsor.would_win(index, next, count) })
+      }
+    }
+  }
+
+  ways
+}
+
+// The sizes and numbers of gifts that are tried. One gift escapes most of a match that has a limit
+// for each gift, and small gifts escape one that has a minimum.
+fn splits(need: Milestone, least: Amount) -> List<(Manner, Amount, DonorCount)> {
+  match need {
+    :donors(count) => [(:small_gifts, max(small_gift, least), count)]
+    :total(total) => {
+      small = max(min(small_gift, total), least)
+      [(:one_gift, max(total, least), 1), (:small_gifts, small, total.units.ceil_div(small.units))]
+    }
+  }
+}
