@@ -37,7 +37,7 @@
   cap lasts" if they could leave nothing.
 - To find that prize, each cause is tried with gifts of $1 or the bonus's minimum, and for a total,
   with one gift too. If some of those ways win nothing, the line names the cause or the size that
-  wins. If they all do, the bonus is out of reach, and isn't named.
+  wins. If they all do, the bonus isn't named, and is shown as "Out of reach".
 - The next gift on the board is taken to be from a new donor, and includes any bonus that it wins.
 - A row with a mistake counts nowhere until it's fixed, and every page says how many there are.
 - An amount is under $1,000,000,000, and a percentage is a whole number from 1 to 1,000,000. A comma

@@ -118,8 +118,7 @@ fn offers(night: Night, now: WallTime) {
     (first, end) = in_turn(max(live, min(listed.size, room)), room)
     ui.column(gap: 1, padding: (1, 0), () => {
       for item in listed[first..end] {
-        account = night.tally.accounts[item.sponsor]
-        offers_view.brief(account, account.offers[item.offer], night.appeal, now)
+        offers_view.brief(night.tally.accounts[item.sponsor], item.offer, night.appeal, now)
       }
     })
   })

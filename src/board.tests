@@ -66,3 +66,10 @@ test "an offer that's over gives its place to one that can still pay" {
   expect drawn(night).contains("Ran out, paid $5")
   expect drawn(night, (80, 13), each(0s, turn_time)).contains("$89 left")
 }
+
+test "a bonus that's out of reach isn't shown as money that's left" {
+  bank = sponsor("Bank", [`"percent": 100, "cap": 1000`, `"bonus": 500, "at_total": 1000`], "1000")
+  screen = drawn(night_of([bank], ["19:00,Ann,400,Roof"]))
+  expect screen.contains(each("$600 left", "Out of reach", "HOST  No bonus is within reach."))
+  expect not screen.contains("$500 left")
+}

@@ -55,6 +55,14 @@ pub fn Chance.of(sponsor: Account, index: Size, cause_count: Size, now: WallTime
   chance
 }
 
+// Whether the offer is a bonus that hasn't ended, but that no way of giving would win at present.
+pub fn is_out_of_reach(sponsor: Account, index: Size, cause_count: Size, now: WallTime) -> Bool {
+  progress = sponsor.offers[index]
+  progress.offer.reward is :bonus(_)
+    and not sponsor.status(progress, now).is_over()
+    and Chance.of(sponsor, index, cause_count, now) is none
+}
+
 fn need_of(progress: Progress) -> Milestone? {
   match progress.offer.reward {
     :share(_, _) => none

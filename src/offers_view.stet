@@ -1,8 +1,9 @@
 // The offers: in brief beside the thermometers, and in full on the treasurer's page.
 import extra/term_ui as ui
 import extra/tui { Style }
-import ./account { Account, Progress, Status }
+import ./account { Account, Status }
 import ./appeal { Appeal }
+import ./chance { is_out_of_reach }
 import ./money { dollars }
 import ./night { Night }
 import ./wall_time { WallTime }
@@ -15,7 +16,13 @@ table status_style(status: Status) -> Style {
   :used_up or :expired => Style { dim: true }
 }
 
-fn status_label(sponsor: Account, progress: Progress, plan: Appeal, now: WallTime) {
+fn status_label(sponsor: Account, index: Size, plan: Appeal, now: WallTime) {
+  if is_out_of_reach(sponsor, index, plan.causes.size, now) {
+    ui.label("Out of reach", style: Style { dim: true })
+    return
+  }
+
+  progress = sponsor.offers[index]
   ui.label(
     wording.status(sponsor, progress, plan, now),
     style: status_style(sponsor.status(progress, now)),
@@ -25,7 +32,8 @@ fn status_label(sponsor: Account, progress: Progress, plan: Appeal, now: WallTim
 // The most rows that `brief` takes.
 pub const brief_rows = 4
 
-pub fn brief(sponsor: Account, progress: Progress, plan: Appeal, now: WallTime) {
+pub fn brief(sponsor: Account, index: Size, plan: Appeal, now: WallTime) {
+  progress = sponsor.offers[index]
   is_over = sponsor.status(progress, now) is :used_up | :expired
   ui.column(style: Style { dim: is_over }, () => {
     ui.label(sponsor.name, style: Style { bold: true })
@@ -33,7 +41,7 @@ pub fn brief(sponsor: Account, progress: Progress, plan: Appeal, now: WallTime) 
       height: :at_most(brief_rows - 2),
       () => ui.text(wording.headline(progress.offer, plan)),
     )
-    status_label(sponsor, progress, plan, now)
+    status_label(sponsor, index, plan, now)
   })
 }
 
@@ -48,10 +56,10 @@ fn statement(sponsor: Account, plan: Appeal, now: WallTime) {
   limit: Text = if sponsor.cap is some(cap) { " of at most {dollars(cap)}" } else { "" }
   ui.separator()
   ui.text("{sponsor.name} pays {dollars(sponsor.paid)}{limit}", style: Style { bold: true })
-  for progress in sponsor.offers {
+  for index, progress in sponsor.offers {
     ui.row(gap: 2, padding: (2, 0), () => {
       ui.text(wording.full_terms(progress.offer, plan), width: :fill)
-      status_label(sponsor, progress, plan, now)
+      status_label(sponsor, index, plan, now)
     })
   }
 }
