@@ -8,8 +8,9 @@
 - **Does sponsors' money count toward a bonus for reaching a total?** No, since that would be
   matching it. It does count toward a cause's goal.
 - **Which bonus is nearest, when one needs donors and another dollars?** The one that needs the least
-  money, with each donor reckoned at the median gift so far, or $50 before the first. The larger
-  prize breaks a tie. A bonus that hasn't started is named only if none is open.
+  money, with each donor reckoned at the median gift so far (the larger, if two are in the middle),
+  or $50 before the first. The larger prize breaks a tie. A bonus that hasn't started is named only
+  if none that's open is within reach.
 - **Is the hundredth donor the hundredth person, or the hundredth gift?** The person. People are told
   apart by name, ignoring case and spacing, so two who share one count once. Each gift from
   "Anonymous", "Anon" or a blank name is a new donor.

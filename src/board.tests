@@ -1,3 +1,5 @@
+import ./model { Cents, Second, SmallRow, SmallSponsor }
+import ./money { Money }
 import ./samples { at, night_of, sponsor }
 
 fn drawn(night: Night, size: (Int, Int) = (80, 22), elapsed: Duration = 0s) -> Text {
@@ -72,4 +74,63 @@ test "a bonus that's out of reach isn't shown as money that's left" {
   screen = drawn(night_of([bank], ["19:00,Ann,400,Roof"]))
   expect screen.contains(each("$600 left", "Out of reach", "HOST  No bonus is within reach."))
   expect not screen.contains("$500 left")
+}
+
+test "the next gift comes now, and from a new donor" {
+  (offer, preview) = each(
+    (`"percent": 100, "cap": 999, "from": "20:00", "until": "20:00:01"`, "$400 → $800"),
+    (`"percent": 100, "cap": 999, "until": "20:00"`, "$400 → $400"),
+    (`"percent": 100, "cap": 999, "from": "20:00:01"`, "$400 → $400"),
+    (`"bonus": 25, "at_donor": 3`, "$400 → $425"),
+  )
+  night = night_of([sponsor("Bank", [offer])], ["19:00,Ann,5,Roof", "19:01,Bo,5,Roof"])
+  expect drawn(night).count(preview) == 2
+}
+
+test "a gift is shown with its own donor and match, wherever it is in the list" {
+  lines: [Str] = ["19:00,Cy,9,Rof", "19:05,Bo,80,Youth", "21:00,Di,9,Roof", "19:00,Ann,70,Roof"]
+  expect drawn(night_of([sponsor("Bank", [`"percent": 100, "cap": 100`])], lines)).contains(
+    each("Bo gave $80 to Youth and unlocked $30", "Ann gave $70 to Roof and unlocked $70")
+  )
+}
+
+fn has_line(screen: Str, words: [Text]) -> Bool {
+  screen.lines().any(line => line.words().list().join(" ").starts_with(words.join(" ")))
+}
+
+test "the board's figures agree with the model, for any list" (
+  sponsors: List<SmallSponsor>,
+  rows: List<SmallRow>,
+  second: Second,
+  cents: Cents,
+) {
+  (plan, now, ask) = (model.appeal_of(sponsors), WallTime(second), Money.units(cents))
+  night = Night.new(plan, model.rows_of(rows), now)
+  var session = ui.Session.new((100, 24))
+  screen =
+    session.render((edit provider) => with ui.View = edit provider { show(night, now, ask) }).text()
+
+  gifts = model.counted(rows, second)
+  var totals = List.filled(3, Money(0)), gift_lines = List<Text>()
+  for index, given in gifts {
+    unlocked = model.unlocked_by(plan.sponsors, gifts, index)
+    totals[given.cause] += given.amount + unlocked
+    extra: Text = if unlocked > 0 { " and unlocked {dollars(unlocked)}" } else { "" }
+    gift_lines.push(
+      "{given.donor else "Someone"} gave {dollars(given.amount)} to "
+        + "{model.cause_names[given.cause]}{extra}"
+    )
+  }
+
+  previews = [0, 1, 2].map(cause => {
+    next = Gift { at: now, donor: "a stranger", amount: ask, cause }
+    unlocked = model.unlocked_by(plan.sponsors, gifts + [next], gifts.size)
+    "{dollars(ask)} → {dollars(ask + unlocked)}"
+  })
+
+  expect has_line(screen, ["{dollars(totals.sum())} raised"])
+  expect has_line(screen, totals.map(total => dollars(total)))
+  expect has_line(screen, previews)
+  expect screen.lines().filter(line => line.contains(" gave ")).map(line => copy line.trim())
+    == gift_lines.last_items(2).reversed()
 }

@@ -21,6 +21,27 @@ test "donors are reckoned at the median gift, and the larger prize breaks a tie"
     .starts_with("2 new donors")
 }
 
+// Checks that the line reckons a donor at exactly this many dollars, after these gifts.
+fn reckons_a_donor_at(typical: Int, amounts: [Int]) -> Bool {
+  lines = amounts.map(amount => "19:00,Ann,{amount},Roof") + ["21:00,Bo,1,Roof", "19:00,Cy,0,Roof"]
+  [("{typical - 1}.99", "${typical - 1}.99 more"), ("{typical}.01", "1 new donor")].all(
+    ((total, start)) => {
+      offers = [
+        `"bonus": 9, "cause": "Youth", "at_donor": 1`,
+        `"bonus": 9, "cause": "Youth", "at_total": ` + total,
+      ]
+      night = night_of([samples.sponsor("Lee", offers)], lines)
+      line(night, at("20:00")).starts_with(start)
+    }
+  )
+}
+
+test "the median is the middle gift by size, or the larger of two, or $50 before the first" {
+  expect reckons_a_donor_at(30, [900, 10, 20, 30, 70])
+  expect reckons_a_donor_at(70, [900, 70, 10, 20])
+  expect reckons_a_donor_at(50, [])
+}
+
 test "a bonus that hasn't started is named only if none is open" {
   later = `"bonus": 9, "at_donor": 1, "from": "20:30"`
   expect line_for([later]) == "From 20:30, 1 new donor will win $9 from Lee."

@@ -5,6 +5,7 @@ import ./appeal { Appeal, Cause }
 import ./gift { Gift }
 import ./money { Amount, Money }
 import ./offer { Offer, Reward, Scope, Sponsor }
+import ./pledge_list { Cells, Row }
 import ./wall_time { WallTime }
 
 // The ranges are small, so that gifts tie, offers overlap and caps are reached.
@@ -25,6 +26,11 @@ pub data SmallOffer {
 }
 
 pub data SmallSponsor { cap: Cents?, offers: List<SmallOffer> }
+
+// A row of the list. Only a `sound` one ever counts.
+pub type SmallRow = sound(SmallGift) | withdrawn(SmallGift) | misspelled(SmallGift)
+
+pub const cause_names: [Str; 3] = ["Roof", "Youth", "Pantry"]
 
 fn amount(cents: Int) -> Amount { Money.units(cents) }
 
@@ -63,8 +69,40 @@ pub fn appeal_of(small: [SmallSponsor], scale: Int = 1) -> Appeal {
     offers: sponsor.offers.map(terms => terms.full(scale)),
   })
 
-  causes = ["Roof", "Youth", "Pantry"].map(name => Cause { name, goal: 1 })
+  causes = cause_names.map(name => Cause { name, goal: 1 })
   Appeal { title: "Gala", date: Date { year: 1969, month: 12, day: 31 }, causes, sponsors }
+}
+
+fn SmallGift.cells(self) -> Cells {
+  Cells {
+    time: "00:00:0{@at}",
+    donor: @donor.map(n => "donor {n}") else "",
+    amount: amount(@cents).text(),
+    cause: cause_names[@cause],
+  }
+}
+
+pub fn rows_of(small: [SmallRow]) -> List<Row> {
+  List.filled_by(small.size, index => Row {
+    number: index + 2,
+    cells: match small[index] {
+      :sound(given) => given.cells()
+      :withdrawn(given) => Cells { ..given.cells(), amount: "0" }
+      :misspelled(given) => Cells { ..given.cells(), cause: "Rof" }
+    },
+  })
+}
+
+// The gifts that count by this second, in the order that they're counted.
+pub fn counted(small: [SmallRow], now: Second) -> List<Gift> {
+  var gifts = List<Gift>()
+  for second in 0..=now {
+    for row in small {
+      if row is :sound(given) and given.at == second { gifts.push(given.full()) }
+    }
+  }
+
+  gifts
 }
 
 fn covers(scope: Scope, given: Gift) -> Bool {
