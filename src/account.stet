@@ -1,8 +1,11 @@
 // What one sponsor pays as gifts arrive. An account sees only donors' gifts, and never what any
 // other sponsor has paid.
-import ./gift { Donors, Gift }
+part proofs/account
+
+import ./gift { Donors, Gift, donors_follow_one_more }
 import ./money { Amount, Money }
 import ./offer { DonorCount, Offer, Percent, Scope, Sponsor }
+import ./promise { covered_cents, covered_donors, covers, earned, match_cents, owed }
 import ./wall_time { WallTime }
 
 // One offer, with the gifts that it has covered and what it has paid for them. Donors are counted
@@ -72,10 +75,27 @@ fn Progress.due_for_each(self, gift: Gift, count: Int) -> Money {
 
 spec fn Progress.has_counted(self, gift: Gift, before: Progress) -> Bool {
   @offer == before.offer
-    and if gift.is_in(@offer.scope) {
-      @given == before.given + gift.amount
-    } else {
-      @given == before.given and @paid == before.paid
+    and before.paid <= @paid <= before.paid + before.due_for(gift)
+    and @given
+      == (if covers(@offer.scope, gift) { before.given + gift.amount } else { before.given })
+    and if covers(@offer.scope, gift)
+        and @offer.reward is :bonus(:donors(_))
+        and not before.is_won() {
+          @donors.has_counted(gift, before.donors)
+        } else {
+          identical(@donors, before.donors)
+        }
+}
+
+// The offer has counted just these gifts.
+spec fn Progress.follows(self, gifts: [Gift]) -> Bool {
+  @given.units == covered_cents(@offer.scope, gifts)
+    and if @offer.reward is :bonus(:donors(count)) {
+      if @is_won() {
+        covered_donors(@offer.scope, gifts) >= count
+      } else {
+        @donors.follows(@offer.scope, gifts)
+      }
     }
 }
 
@@ -106,17 +126,18 @@ pub type Account {
   // **No sponsor pays beyond their cap.**
   claim if @cap is some(most) { @paid <= most }
 
-// The account holds the sponsor's own promises, and each offer has counted just these gifts.
+// The account holds the sponsor's own promises, and each offer has counted just these gifts. Each
+// has paid all that it has earned, unless the sponsor's cap is spent.
 pub spec fn Account.follows(self, sponsor: Sponsor, gifts: [Gift]) -> Bool {
   @cap == sponsor.cap and @offers.size == sponsor.offers.size and every index, progress in @offers {
     progress.offer == sponsor.offers[index]
-      and progress.given.units == covered_cents(progress.offer.scope, gifts)
+      and progress.follows(gifts)
+      and progress.paid.units <= earned(progress.offer, gifts)
+      and (progress.paid.units == earned(progress.offer, gifts) or @is_spent())
   }
 }
 
-spec fn covered_cents(scope: Scope, gifts: [Gift]) -> Int {
-  gifts.sum(gift => if gift.is_in(scope) { gift.amount.units } else { 0 })
-}
+pub spec fn Account.is_spent(self) -> Bool { @cap is some(most) and @paid == most }
 
 pub fn Account.new(sponsor: Sponsor) -> Account {
   claim result.paid == 0 and result.follows(sponsor, [])
@@ -141,8 +162,15 @@ pub fn Account.status(self, progress: Progress, now: WallTime) -> Status {
   if progress.offer.scope.from is some(start) and now < start { :upcoming(start) } else { :open }
 }
 
+pub spec fn Account.cents_due(self, gift: Gift) -> Int {
+  due = @offers.sum(progress => progress.due_for(gift).units)
+  if @cap is some(most) { min(due, most.units - @paid.units) } else { due }
+}
+
 // What the sponsor would pay if this gift came next.
 pub fn Account.would_pay(self, gift: Gift) -> Money {
+  claim result.units == @cents_due(gift)
+
   due = @offers.sum(progress => progress.due_for(gift))
   if @cap is some(most) { min(due, most - @paid) } else { due }
 }
@@ -162,7 +190,7 @@ pub fn Account.add(edit self, gift: Gift) -> Money {
   claim result >= 0 and @paid == old @paid + result
 
   // **A sponsor pays what the screen said that they would.**
-  claim result == (old self).would_pay(gift)
+  claim result.units == (old self).cents_due(gift)
   claim @has_counted(gift, old self)
 
   before = @paid
@@ -184,19 +212,11 @@ spec fn capped(amount: Money, cap: Amount?) -> Money {
 
 pub spec fn Account.has_counted(self, gift: Gift, before: Account) -> Bool {
   @cap == before.cap
+    and @paid >= before.paid
     and @offers.size == before.offers.size
-    and every index, progress in @offers { progress.has_counted(gift, before.offers[index]) }
-}
-
-pub proof fn follows_one_more(
-  before: Account,
-  after: Account,
-  sponsor: Sponsor,
-  gifts: [Gift],
-  index: Int,
-) {
-  require 0 <= index < gifts.size
-  require before.follows(sponsor, gifts[..index]), after.has_counted(gifts[index], before)
-
-  claim after.follows(sponsor, gifts[..index + 1])
+    and every index, progress in @offers {
+      earlier = before.offers[index]
+      progress.has_counted(gift, earlier)
+        and (progress.paid == earlier.paid + earlier.due_for(gift) or @is_spent())
+    }
 }

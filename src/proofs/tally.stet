@@ -1,0 +1,58 @@
+// Why a tally that takes one gift at a time is right for the whole list.
+part of tally
+
+pub proof fn previews_what_is_owed(tally: Tally, appeal: Appeal, gifts: [Gift], gift: Gift) {
+  require tally.follows(appeal, gifts)
+
+  claim tally.cents_due(gift) == unlocks(appeal.sponsors, gifts, gift)
+
+  prove every at, account in tally.accounts {
+    account.cents_due(gift)
+      == owed(appeal.sponsors[at], gifts + [gift]) - owed(appeal.sponsors[at], gifts)
+  } by {
+    would_pay_what_is_owed(account, appeal.sponsors[at], gifts, gift)
+  }
+}
+
+proof fn tally_follows_one_more(
+  before: Tally,
+  after: Tally,
+  appeal: Appeal,
+  gifts: [Gift],
+  gift: Gift,
+) {
+  require before.follows(appeal, gifts), after.has_counted(gift, before)
+
+  claim after.follows(appeal, gifts + [gift])
+
+  all = gifts + [gift]
+  previews_what_is_owed(before, appeal, gifts, gift)
+  prove every at, account in after.accounts { account.follows(appeal.sponsors[at], all) } by {
+    follows_one_more(before.accounts[at], account, appeal.sponsors[at], gifts, gift)
+  }
+
+  prove every at, given in all {
+    after.unlocked[at].units == unlocks(appeal.sponsors, all[..at], given)
+  } by {
+    prove all[..at] == gifts[..at]
+  }
+
+  prove every cause, fund in after.funds {
+    fund.matched.units == unlocked_for(cause, all, after.unlocked)
+  } by {
+    unlocked_for_one_more(cause, gifts, before.unlocked, gift, after.unlocked[gifts.size])
+  }
+}
+
+proof fn unlocked_for_one_more(
+  cause: Int,
+  gifts: [Gift],
+  unlocked: [Money],
+  gift: Gift,
+  paid: Money,
+) {
+  require unlocked.size == gifts.size
+
+  claim unlocked_for(cause, gifts + [gift], unlocked + [paid])
+    == unlocked_for(cause, gifts, unlocked) + if gift.cause == cause { paid.units } else { 0 }
+}
