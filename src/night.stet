@@ -1,10 +1,14 @@
 // Where the appeal stands at one moment. It follows from the offers, the list and the time alone.
+part proofs/night
+
 import unicode
 import ./appeal { Appeal }
-import ./gift { Donors, Gift }
+import ./gift { Donors, Gift, donors_follow_one_more }
 import ./money { Amount, Money, parse_dollars }
+import ./offer { Scope }
 import ./pledge_list { Cells, Row }
 import ./problem { Problem }
+import ./promise { covered_donors }
 import ./tally { Tally }
 import ./wall_time { WallTime }
 
@@ -25,22 +29,102 @@ pub type Night {
   pub readonly donor_count: Size,
   pub readonly median_gift: Amount?,
 }
+  // **The gifts are just the pledges that count, each once,** by time and then by place in the
+  // list.
+  claim are_counted(@arrivals, @pledges) and are_in_order(@arrivals)
+  // **The totals come from those gifts,** and from nothing else.
+  claim @tally.follows(@appeal, gifts_of(@arrivals))
+  claim @donor_count == covered_donors(Scope {}, gifts_of(@arrivals))
+  claim is_median(@median_gift, @arrivals)
+
+spec fn are_counted(arrivals: [Arrival], pledges: [Pledge]) -> Bool {
+  (every arrival in arrivals {
+    arrival.pledge < pledges.size and pledges[arrival.pledge].standing == :counted(arrival.gift)
+  })
+    and every index, pledge in pledges {
+      if pledge.standing is :counted(_) {
+        any arrival in arrivals { arrival.pledge == index }
+      }
+    }
+}
+
+spec fn comes_before(first: Arrival, second: Arrival) -> Bool {
+  first.gift.at < second.gift.at
+    or (first.gift.at == second.gift.at and first.pledge < second.pledge)
+}
+
+spec fn are_in_order(arrivals: [Arrival]) -> Bool {
+  every later in 0..arrivals.size {
+    every earlier in 0..later { comes_before(arrivals[earlier], arrivals[later]) }
+  }
+}
+
+pub spec fn gifts_of(arrivals: [Arrival]) -> [Gift] { arrivals.map(arrival => arrival.gift) }
+
+// No more than half of the gifts are smaller, and fewer than half are larger.
+spec fn is_median(median: Amount?, arrivals: [Arrival]) -> Bool {
+  middle = median else return arrivals.size == 0
+  2 * arrivals.count(arrival => arrival.gift.amount < middle) <= arrivals.size
+    and 2 * arrivals.count(arrival => arrival.gift.amount > middle) < arrivals.size
+}
 
 pub fn Night.new(take plan: Appeal, rows: [Row], now: WallTime) -> Night {
   pledges = rows.map(row => Pledge { row, standing: standing_of(row, plan, now) })
-  var arrivals = List<Arrival>(), donors = Donors.new()
+  arrivals = arrivals_of(pledges)
+  gifts = arrivals.map(arrival => arrival.gift)
+  totals = Tally.new(plan, gifts)
+  Night {
+    appeal: plan,
+    pledges,
+    tally: totals,
+    donor_count: count_donors(gifts),
+    median_gift: median_of(arrivals),
+    arrivals,
+  }
+}
+
+fn arrivals_of(pledges: [Pledge]) -> List<Arrival> {
+  claim are_counted(result, pledges)
+  claim are_in_order(result)
+
+  var arrivals = List<Arrival>()
   for index, pledge in pledges {
+    invariant are_counted(arrivals, pledges[..index])
+    invariant every later in 0..arrivals.size {
+      every earlier in 0..later { arrivals[earlier].pledge < arrivals[later].pledge }
+    }
+
     :counted(counted) = pledge.standing else continue
     arrivals.push(Arrival { gift: counted, pledge: index })
-    donors.add(counted)
   }
 
   // The sort is stable, so gifts that have the same time stay in the list's order.
   arrivals.sort_by(arrival => arrival.gift.at)
-  totals = Tally.new(plan, arrivals.map(arrival => arrival.gift))
+  arrivals
+}
+
+fn count_donors(gifts: [Gift]) -> Size {
+  claim result == covered_donors(Scope {}, gifts)
+
+  var donors = Donors.new()
+  for index, given in gifts {
+    invariant donors.follows(Scope {}, gifts[..index])
+
+    spec before = donors
+    donors.add(given)
+    proof donors_follow_one_more(before, donors, Scope {}, gifts[..index], given)
+    prove gifts[..index + 1] == gifts[..index] + [given]
+  }
+
+  donors.count
+}
+
+fn median_of(arrivals: [Arrival]) -> Amount? {
+  claim is_median(result, arrivals)
+
   amounts = arrivals.map(arrival => arrival.gift.amount).sorted()
-  median_gift = amounts.get(amounts.size / 2)
-  Night { appeal: plan, pledges, arrivals, tally: totals, donor_count: donors.count, median_gift }
+  proof if amounts.size > 0 { middle_splits_sorted(amounts, amounts.size / 2) }
+  amounts.get(amounts.size / 2)
 }
 
 pub fn Night.raised(self) -> Money { @tally.funds.sum(fund => fund.total()) }
