@@ -16,6 +16,12 @@ type Followed { path: Path, text: Frozen<Text>? = none }
 // Returns none if the file is as it was. The whole text is compared, since a correction may leave
 // the file's size and time the same.
 fn Followed.reread<T: Owned>(edit self, parse: fn(Str) -> T fails Problem) -> T? {
+  claim if succeeds and result is some(parsed) {
+    @text is some(text) and parse(text.value) returns same and identical(same, parsed)
+  } else {
+    identical(self, old self)
+  }
+
   text = io.read_text(@path) catch e { fail Problem { message: e.unquoted() } }
   if @text is some(last) and last.value == text { return none }
   parsed = parse(text) catch e { fail Problem { message: "{@path.display()}: {e.message}" } }
@@ -31,6 +37,14 @@ pub type Desk {
   pub readonly now: WallTime,
   pub readonly warnings: List<Text> = [],
 }
+  // **The night is never stale.** It's the one for the clock, and for each file's last good text.
+  claim @night.value.is_current(@now)
+  claim @appeal_file.text is some(text)
+    and Appeal.parse(text.value) returns plan
+    and plan == @night.value.appeal
+  claim @list_file.text is some(text)
+    and pledge_list.rows(text.value) returns rows
+    and rows == @night.value.rows()
 
 pub fn Desk.open(take appeal_path: Path, take list_path: Path, now: WallTime) -> Desk {
   var appeal_file = Followed { path: appeal_path }, list_file = Followed { path: list_path }
@@ -48,6 +62,8 @@ fn start_list(path: Path) {
 
 // A file that can't be read, as in the middle of an edit, leaves its last good contents in force.
 pub fn Desk.refresh(edit self, now: WallTime) {
+  claim @now == now
+
   (@now, @warnings) = (now, [])
   new_plan = @appeal_file.reread(Appeal.parse) catch e {
     @warnings.push(e.message)

@@ -9,7 +9,7 @@ import ./offer { Scope }
 import ./pledge_list { Cells, Row }
 import ./problem { Problem }
 import ./promise { covered_donors }
-import ./tally { Tally }
+import ./tally { Tally, same_gifts_give_same_totals }
 import ./wall_time { WallTime }
 
 // A pledge is `waiting` until the clock reaches its time.
@@ -68,7 +68,29 @@ spec fn is_median(median: Amount?, arrivals: [Arrival]) -> Bool {
     and 2 * arrivals.count(arrival => arrival.gift.amount > middle) < arrivals.size
 }
 
+// Each pledge stands as its row does at this time.
+pub spec fn Night.is_current(self, now: WallTime) -> Bool {
+  every pledge in @pledges { stands_as(pledge.standing, pledge.row, @appeal, now) }
+}
+
+// A sound row counts from its time on, and no other row ever does.
+spec fn stands_as(standing: Standing, row: Row, plan: Appeal, now: WallTime) -> Bool {
+  match standing {
+    :counted(given) => pledged_in(row, plan) == given and given.at <= now
+    :waiting(given) => pledged_in(row, plan) == given and now < given.at
+    :withdrawn | :faulty(_) => pledged_in(row, plan) is none
+  }
+}
+
+spec fn pledged_in(row: Row, plan: Appeal) -> Gift? {
+  if not row.overflows and read_gift(row.cells, plan) returns pledged { pledged } else { none }
+}
+
+pub spec fn Night.rows(self) -> [Row] { @pledges.map(pledge => pledge.row) }
+
 pub fn Night.new(take plan: Appeal, rows: [Row], now: WallTime) -> Night {
+  claim result.appeal == plan and result.rows() == rows and result.is_current(now)
+
   pledges = rows.map(row => Pledge { row, standing: standing_of(row, plan, now) })
   arrivals = arrivals_of(pledges)
   gifts = arrivals.map(arrival => arrival.gift)
@@ -131,6 +153,10 @@ pub fn Night.raised(self) -> Money { @tally.funds.sum(fund => fund.total()) }
 
 // Whether the same pledges would be counted at this time.
 pub fn Night.holds_at(self, now: WallTime) -> Bool {
+  claim every earlier: WallTime {
+    if @is_current(earlier) { result == @is_current(now) }
+  }
+
   @pledges.all(pledge => match pledge.standing {
     :counted(given) => given.at <= now
     :waiting(given) => now < given.at
@@ -139,6 +165,8 @@ pub fn Night.holds_at(self, now: WallTime) -> Bool {
 }
 
 fn standing_of(row: Row, plan: Appeal, now: WallTime) -> Standing {
+  claim stands_as(result, row, plan, now)
+
   if row.overflows { return :faulty("it has more cells than the first row") }
   pledged = read_gift(row.cells, plan) catch e { return :faulty(e.message) }
   given = pledged else return :withdrawn

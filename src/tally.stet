@@ -124,3 +124,10 @@ pub fn Tally.would_unlock(self, gift: Gift) -> Money {
 
   @accounts.sum(account => account.would_pay(gift))
 }
+
+pub spec fn Tally.has_totals_of(self, other: Tally) -> Bool {
+  @funds == other.funds
+    and @unlocked == other.unlocked
+    and @accounts.size == other.accounts.size
+    and every at, account in @accounts { account.paid == other.accounts[at].paid }
+}

@@ -56,3 +56,15 @@ proof fn unlocked_for_one_more(
   claim unlocked_for(cause, gifts + [gift], unlocked + [paid])
     == unlocked_for(cause, gifts, unlocked) + if gift.cause == cause { paid.units } else { 0 }
 }
+
+pub proof fn same_gifts_give_same_totals(one: Tally, other: Tally, appeal: Appeal, gifts: [Gift]) {
+  require one.follows(appeal, gifts), other.follows(appeal, gifts)
+
+  claim one.has_totals_of(other)
+
+  prove one.unlocked == other.unlocked
+  prove every at, account in one.accounts { account.paid == other.accounts[at].paid } by {
+    pays_what_is_owed(account, appeal.sponsors[at], gifts)
+    pays_what_is_owed(other.accounts[at], appeal.sponsors[at], gifts)
+  }
+}
