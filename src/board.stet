@@ -1,11 +1,11 @@
 // The page that the room sees.
 import extra/term_ui as ui
 import extra/tui { Run, Style }
+import ./appeal { Appeal }
 import ./big_figures
-import ./gift { Gift }
 import ./host
-import ./money { Amount, dollars }
-import ./night { Night }
+import ./money { Amount, Money, dollars }
+import ./night { Night, Receipt }
 import ./offers_view
 import ./thermometer { cause_color, gold, matched_fill }
 import ./wall_time { WallTime }
@@ -69,7 +69,7 @@ fn thermometers(night: Night, now: WallTime, ask: Amount) {
     for index in first..end {
       ui.column(width: :fill, () => {
         cause_column(night, index)
-        next_gift(night, Gift { at: now, donor: none, amount: ask, cause: index })
+        next_gift(ask, night.preview(ask, index, now))
       })
     }
   }))
@@ -88,14 +88,9 @@ fn cause_column(night: Night, index: Size) {
   )
 }
 
-fn next_gift(night: Night, next: Gift) {
-  unlocked = night.tally.would_unlock(next)
-  style = if unlocked > 0 { Style { ..gold, bold: true } } else { Style { dim: true } }
-  ui.label(
-    "{dollars(next.amount)} → {dollars(next.amount + unlocked)}",
-    style: style,
-    align: :center,
-  )
+fn next_gift(ask: Amount, becomes: Money) {
+  style = if becomes > ask { Style { ..gold, bold: true } } else { Style { dim: true } }
+  ui.label("{dollars(ask)} → {dollars(becomes)}", style: style, align: :center)
 }
 
 data Listed { sponsor: Size, offer: Size, is_over: Bool }
@@ -128,22 +123,17 @@ fn latest_gifts(night: Night, count: Size) {
   ui.column(height: :fixed(count), () => {
     if night.arrivals.is_empty() { ui.label("Who will be the first to give?") }
     for index in reverse max(night.arrivals.size - count, 0)..night.arrivals.size {
-      gift_line(night, index)
+      gift_line(night.receipt(index), night.appeal)
     }
   })
 }
 
-fn gift_line(night: Night, index: Size) {
-  arrival = night.arrivals[index]
-  gift = arrival.gift
-  donor = if gift.donor is none { "Someone" } else { night.pledges[arrival.pledge].row.cells.donor }
-  unlocked = night.tally.unlocked[index]
+fn gift_line(receipt: Receipt, plan: Appeal) {
+  (gift, unlocked) = (receipt.gift, receipt.unlocked)
+  donor = receipt.donor else "Someone"
   var runs: List<Run> = [
     Run { text: "{donor} gave {dollars(gift.amount)} to " },
-    Run {
-      text: night.appeal.causes[gift.cause].name,
-      style: Style { color: cause_color(gift.cause) },
-    },
+    Run { text: plan.causes[gift.cause].name, style: Style { color: cause_color(gift.cause) } },
   ]
   if unlocked > 0 {
     runs.push(Run { text: " and unlocked {dollars(unlocked)}", style: gold })

@@ -1,5 +1,5 @@
+import ./gift { Gift }
 import ./model { Cents, Second, SmallRow, SmallSponsor }
-import ./money { Money }
 import ./samples { at, night_of, sponsor }
 
 fn drawn(night: Night, size: (Int, Int) = (80, 22), elapsed: Duration = 0s) -> Text {

@@ -5,11 +5,11 @@ import unicode
 import ./appeal { Appeal }
 import ./gift { Donors, Gift, donors_follow_one_more }
 import ./money { Amount, Money, parse_dollars }
-import ./offer { Scope }
+import ./offer { CauseId, Offer, Scope, Sponsor }
 import ./pledge_list { Cells, Row }
 import ./problem { Problem }
-import ./promise { covered_donors }
-import ./tally { Tally, same_gifts_give_same_totals }
+import ./promise { covered_donors, earned, owed, unlocks }
+import ./tally { Tally, cause_rises_by_gift, previews_what_is_owed, same_gifts_give_same_totals }
 import ./wall_time { WallTime }
 
 // A pledge is `waiting` until the clock reaches its time.
@@ -150,6 +150,28 @@ fn median_of(arrivals: [Arrival]) -> Amount? {
 }
 
 pub fn Night.raised(self) -> Money { @tally.funds.sum(fund => fund.total()) }
+
+// A gift as the room is told of it. `donor` is the name as it was typed.
+pub data Receipt { donor: Text?, gift: Gift, unlocked: Money }
+
+// `index` is a position in `arrivals`.
+pub fn Night.receipt(self, index: Size) -> Receipt {
+  require index < @arrivals.size
+
+  claim result.gift == @arrivals[index].gift
+  claim result.unlocked.units
+    == unlocks(@appeal.sponsors, gifts_of(@arrivals)[..index], result.gift)
+
+  arrival = @arrivals[index]
+  donor = arrival.gift.donor.map(_ => copy @pledges[arrival.pledge].row.cells.donor)
+  Receipt { donor, gift: arrival.gift, unlocked: @tally.unlocked[index] }
+}
+
+// What a gift would become with its matching money, if a new donor gave it now.
+pub fn Night.preview(self, amount: Amount, cause: CauseId, now: WallTime) -> Money {
+  next = Gift { at: now, donor: none, amount, cause }
+  amount + @tally.would_unlock(next)
+}
 
 // Whether the same pledges would be counted at this time.
 pub fn Night.holds_at(self, now: WallTime) -> Bool {

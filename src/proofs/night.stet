@@ -40,3 +40,46 @@ pub proof fn corrections_leave_no_trace(corrected: Night, careful: Night, now: W
     gifts_of(careful.arrivals),
   )
 }
+
+// **The next gift becomes what the board said.** If a new donor's pledge is added to the list now,
+// it's counted last, and its cause rises by just what was previewed.
+pub proof fn preview_comes_true(before: Night, after: Night, next: Gift, now: WallTime) {
+  require before.is_current(now), after.appeal == before.appeal
+  require after.pledges.size == before.pledges.size + 1
+  require after.pledges[..before.pledges.size] == before.pledges
+  require after.pledges[before.pledges.size].standing == :counted(next)
+  require next.at == now, next.cause < before.appeal.causes.size
+  require next.donor is none
+    or every arrival in before.arrivals { arrival.gift.donor != next.donor }
+
+  claim after.tally.funds[next.cause].total().units
+    == before.tally.funds[next.cause].total().units
+      + before.preview(next.amount, next.cause, now).units
+
+  gifts = gifts_of(before.arrivals)
+  unnamed = Gift { ..next, donor: none }
+  same_members_sorted(
+    after.arrivals,
+    before.arrivals + [Arrival { gift: next, pledge: before.pledges.size }],
+    (first, second) => comes_before(first, second),
+  )
+  prove gifts_of(after.arrivals) == gifts + [next]
+  previews_what_is_owed(before.tally, before.appeal, gifts, unnamed)
+  new_name_changes_nothing(before.appeal.sponsors, gifts, next)
+  cause_rises_by_gift(before.tally, after.tally, before.appeal, gifts, next)
+}
+
+proof fn new_name_changes_nothing(sponsors: [Sponsor], gifts: [Gift], next: Gift) {
+  require next.donor is none or every given in gifts { given.donor != next.donor }
+
+  claim unlocks(sponsors, gifts, next) == unlocks(sponsors, gifts, Gift { ..next, donor: none })
+
+  unnamed = Gift { ..next, donor: none }
+  prove every offer: Offer {
+    earned(offer, gifts + [next]) == earned(offer, gifts + [unnamed])
+  }
+
+  prove every sponsor in sponsors {
+    owed(sponsor, gifts + [next]) == owed(sponsor, gifts + [unnamed])
+  }
+}

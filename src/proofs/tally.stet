@@ -68,3 +68,28 @@ pub proof fn same_gifts_give_same_totals(one: Tally, other: Tally, appeal: Appea
     pays_what_is_owed(other.accounts[at], appeal.sponsors[at], gifts)
   }
 }
+
+pub proof fn cause_rises_by_gift(
+  before: Tally,
+  after: Tally,
+  appeal: Appeal,
+  gifts: [Gift],
+  gift: Gift,
+) {
+  require before.follows(appeal, gifts), after.follows(appeal, gifts + [gift])
+  require gift.cause < appeal.causes.size
+
+  claim after.funds[gift.cause].given.units
+    == before.funds[gift.cause].given.units + gift.amount.units
+  claim after.funds[gift.cause].matched.units
+    == before.funds[gift.cause].matched.units + unlocks(appeal.sponsors, gifts, gift)
+
+  all = gifts + [gift]
+  prove every at in 0..gifts.size { after.unlocked[at] == before.unlocked[at] } by {
+    prove all[..at] == gifts[..at]
+  }
+
+  prove after.unlocked == before.unlocked + [after.unlocked[gifts.size]]
+  prove all[..gifts.size] == gifts
+  unlocked_for_one_more(gift.cause, gifts, before.unlocked, gift, after.unlocked[gifts.size])
+}
