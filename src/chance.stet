@@ -1,9 +1,12 @@
 // What it would take to win a bonus, and what that would pay. The gifts that win it may also draw
 // on the sponsor's other offers, and so leave less of the sponsor's cap for the bonus, or none.
+part proofs/chance
+
 import ./account { Account, Progress }
 import ./gift { Gift }
 import ./money { Amount, Money }
-import ./offer { CauseId, DonorCount, Milestone, Scope }
+import ./offer { CauseId, DonorCount, Milestone, Offer, Scope, Sponsor }
+import ./promise { covered_cents, covered_donors, covers, earned, match_cents }
 import ./wall_time { WallTime }
 
 // Smaller gifts could slip past a match by rounding down, but nobody would ask a room for them.
@@ -28,12 +31,16 @@ data Way { cause: CauseId, manner: Manner, prize: Money }
 
 // Returns none unless the offer is a bonus that some way of giving would win.
 pub fn Chance.of(sponsor: Account, index: Size, cause_count: Size, now: WallTime) -> Chance? {
+  require index < sponsor.offers.size
+
+  claim if result is some(found) { found.prize > 0 and found.describes(sponsor, index, now) }
+
   progress = sponsor.offers[index]
   if sponsor.status(progress, now).is_over() { return none }
   need = try need_of(progress)
   ways = ways_to_meet(need, sponsor, index, cause_count, now)
   best = try ways.max_by(way => way.prize)
-  if best.prize == 0 { return none }
+  if best.prize <= 0 { return none }
 
   var chance = Chance {
     sponsor: sponsor.name,
@@ -55,6 +62,35 @@ pub fn Chance.of(sponsor: Account, index: Size, cause_count: Size, now: WallTime
   chance
 }
 
+// The chance asks for what the bonus still lacks, in gifts that it covers.
+spec fn Chance.describes(self, sponsor: Account, index: Int, now: WallTime) -> Bool {
+  require 0 <= index < sponsor.offers.size
+
+  progress = sponsor.offers[index]
+  scope = progress.offer.scope
+  @sponsor == sponsor.name
+    and not progress.is_won()
+    and not scope.has_expired(now)
+    and @scope == Scope { ..scope, cause: scope.cause else @scope.cause }
+    and @assured.units == assured_cents(sponsor, progress, now)
+    and match (progress.offer.reward, @need) {
+      (:bonus(:donors(count)), :donors(more)) => progress.donors.count + more == count
+      (:bonus(:total(total)), :total(more)) => progress.given.units + more.units == total.units
+      else => false
+    }
+}
+
+spec fn assured_cents(sponsor: Account, progress: Progress, now: WallTime) -> Int {
+  cap = sponsor.cap else return progress.unspent().units
+  most = sponsor.offers.sum(other => most_cents(other, now))
+  max(progress.unspent().units - max(most - cap.units, 0), 0)
+}
+
+// The most that an offer can have paid by the end of the night.
+spec fn most_cents(progress: Progress, now: WallTime) -> Int {
+  if progress.offer.scope.has_expired(now) { progress.paid.units } else { progress.offer.cap.units }
+}
+
 // Whether the offer is a bonus that hasn't ended, but that no way of giving would win at present.
 pub fn is_out_of_reach(sponsor: Account, index: Size, cause_count: Size, now: WallTime) -> Bool {
   progress = sponsor.offers[index]
@@ -73,6 +109,8 @@ fn need_of(progress: Progress) -> Milestone? {
 
 // What the sponsor's cap would leave for this offer, if all their others paid in full first.
 fn assured_of(sponsor: Account, progress: Progress, now: WallTime) -> Money {
+  claim result.units == assured_cents(sponsor, progress, now)
+
   cap = sponsor.cap else return progress.unspent()
   demands = sponsor.offers.sum(other => if other.offer.scope.has_expired(now) {
     Money(0)
@@ -92,6 +130,12 @@ fn ways_to_meet(
   cause_count: Size,
   now: WallTime,
 ) -> List<Way> {
+  require index < sponsor.offers.size
+
+  claim every way in result {
+    (sponsor.offers[index].offer.scope.cause else way.cause) == way.cause
+  }
+
   scope = sponsor.offers[index].offer.scope
   var ways = List<Way>()
   for (manner, amount, count) in splits(need, scope.min_gift else 0.01) {
