@@ -92,7 +92,7 @@ pub fn Desk.enter(edit self, edit entry: Entry) {
     attempt = row
     changed.into_bytes()
   }) catch e {
-    if attempt is some(row) { entry.attempts.push(row) }
+    if attempt is some(row) and @may_have_listed(row) { entry.attempts.push(row) }
     match e {
       Problem(refusal) => fail refusal
       io.Error(error) => fail Problem { message: error.unquoted() }
@@ -100,4 +100,10 @@ pub fn Desk.enter(edit self, edit entry: Entry) {
   }
 
   @refresh(@now)
+}
+
+// Looks at once whether a failed save reached the list. By the next try, the same row could be
+// another volunteer's pledge.
+fn Desk.may_have_listed(self, row: Row) -> Bool {
+  pledge_list.rows(io.read_text(@list_file.path)).has(row) catch _ { true }
 }

@@ -146,3 +146,14 @@ test "pledges that are saved at the same moment are all kept" {
 
   expect listed_donors().sorted() == ["Donor 0", "Donor 1", "Donor 2"]
 }
+
+test "a save that's tried again doesn't take over another volunteer's like pledge" {
+  var mine = desk_with([]), theirs = desk_with([])
+  var my_entry = pledge_from(""), their_entry = pledge_from("")
+  Fs.free_bytes = 0
+  expect mine.enter(edit my_entry) fails Problem { .. }
+  Fs.free_bytes = 1 << 20
+  theirs.enter(edit their_entry)
+  mine.enter(edit my_entry)
+  expect mine.night.value.raised() == 20
+}
