@@ -47,7 +47,8 @@
 - A file that can't be read stops the program from starting, with exit code 1. Later on, its last
   good contents stay in force under a warning, and no pledge is saved into a list that can't be read.
 - A correction is refused if someone else has changed or moved that row since it was opened.
-- A save waits 5 seconds for other volunteers' saves. If it fails, the pledge stays in the form.
+- A save waits 5 seconds for other volunteers' saves, and for programs that have locked the list. If
+  it fails, the pledge stays in the form.
 - Times have no zone, so an hour that's repeated when the clocks go back is the same hour twice.
 - Causes and live offers that don't fit on the board take turns of 8 seconds. Offers that are over
   are shown there only if there's room. A bonus is celebrated for 20 seconds after the winning gift.

@@ -56,8 +56,10 @@ time,donor,amount,cause
 19:06:30,Anonymous,"$1,000.50",Youth Club
 ```
 
-Several volunteers can each run the program on the same list, and other programs can add lines to
-it. Don't keep it open in a spreadsheet meanwhile, since saving that would overwrite their pledges.
+Several volunteers can each run the program on the same list, on one computer. Other programs can
+add lines to it, and should lock it with `flock` while they do, or a line that's added at the very
+instant of a save can be lost. Don't keep it open in a spreadsheet meanwhile, since saving that
+would overwrite the volunteers' pledges.
 
 Times are on the local 24-hour clock, on the appeal's date. One before 05:00 is the next morning.
 For any other day, write `2027-03-01 14:00`.

@@ -157,3 +157,38 @@ test "a save that's tried again doesn't take over another volunteer's like pledg
   mine.enter(edit my_entry)
   expect mine.night.value.raised() == 20
 }
+
+test "a pledge that another program adds during a save is kept" {
+  var desk = desk_with([])
+  _ = simulate(only: [], () => tasks.map_index(3, index => if index < 2 {
+    var own = copy desk, entry = pledge_from(["Ann", "Cy"][index])
+    own.enter(edit entry)
+  } else {
+    io.append_lines("pledges.csv", "19:30,Bo,10,Roof\n")
+  }))
+
+  expect listed_donors().sorted() == ["Ann", "Bo", "Cy"]
+}
+
+test "a save gives up after 5 seconds if the list stays locked" {
+  var desk = desk_with([]), entry = pledge_from("Bo")
+  _lock = io.lock("pledges.csv")
+  start = Clock.monotonic()
+  expect desk.enter(edit entry) fails Problem { message: "pledges.csv: it's busy" }
+  expect (Clock.monotonic() - start).seconds() == 5 and listed_donors().is_empty()
+}
+
+test "a list that can't be locked is still saved" {
+  var desk = desk_with([]), entry = pledge_from("Bo")
+  FileControl.flock.answer_next(:failed(:unsupported))
+  desk.enter(edit entry)
+  expect listed_donors() == ["Bo"]
+}
+
+test "no pledge is saved into a list that can't be read" {
+  var desk = desk_with([]), entry = pledge_from("Bo")
+  damaged = concat([list_text([]), each([u8(0xe9)], [u8('"')])])
+  io.save("pledges.csv", damaged)
+  expect desk.enter(edit entry) fails Problem { .. }
+  expect io.read("pledges.csv") == damaged
+}
