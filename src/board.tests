@@ -134,3 +134,36 @@ test "the board's figures agree with the model, for any list" (
   expect screen.lines().filter(line => line.contains(" gave ")).map(line => copy line.trim())
     == gift_lines.last_items(2).reversed()
 }
+
+// Each thermometer's tube, from the bottom up.
+fn tubes(screen: Str) -> List<Text> {
+  rows = screen.lines()
+    .filter(line => line.contains("├"))
+    .map(line => line.split_text("│").map(part => "{part.char_list()[0]}"))
+  List.filled_by(rows[0].size - 1, tube => rows.reversed().map(row => row[tube + 1]).join(""))
+}
+
+test "a gift and its match raise only their own cause's thermometer, toward its own goal" {
+  (pledge, roof, youth) = each(
+    ("19:00,Ann,250,Roof", "██▓▓    ", "        "),
+    ("19:00,Ann,250,Youth", "        ", "████▓▓▓▓"),
+    ("19:00,Ann,9000,Roof", "████████", "        "),
+  )
+  night = night_of([sponsor("Bank", [`"percent": 100, "cap": 9999`])], [pledge])
+  expect tubes(drawn(night, (80, 21))) == [roof, youth]
+}
+
+test "causes that take turns keep their own previews" {
+  expect drawn(under_way(), (40, 22)).contains("$400 → $700")
+  expect drawn(under_way(), (40, 22), turn_time).contains("$400 → $400")
+}
+
+test "someone who gives twice is one donor" {
+  expect drawn(night_of([], ["19:00,Ann,5,Roof", "19:01,Ann,5,Youth"])).contains("from 1 donor ")
+}
+
+test "only a bonus is celebrated, and only for what it paid" {
+  bank = sponsor("Bank", [`"percent": 100, "cap": 99`, `"bonus": 25, "at_donor": 1`], "30")
+  expect drawn(night_of([bank], ["20:00,Ann,10,Roof"])).contains("★ BONUS WON: $20 from Bank ★")
+  expect not drawn(night_of([bank], ["20:00,Ann,30,Roof"])).contains("BONUS")
+}
