@@ -1,3 +1,4 @@
+import ./model { SmallOffer, SmallSponsor }
 import ./samples { at, night_of }
 
 const third_donor = `"bonus": 30, "at_donor": 3`
@@ -104,4 +105,38 @@ test "a match that has expired leaves the bonus whole" {
 test "the largest milestone doesn't overflow" {
   expect bank_line([doubling, `"bonus": 5, "at_donor": 9223372036854775807, "min_gift": 999999999`])
     == "No bonus is within reach."
+}
+
+test "the nearest bonus is found among all the sponsors" {
+  far = samples.sponsor("Far", [`"bonus": 99, "at_total": 500`])
+  near = samples.sponsor("Near", [`"bonus": 9, "at_total": 50`])
+  expect line(night_of(each([far, near], [near, far]), []), at("20:00"))
+    == "$50 more in gifts will win $9 from Near."
+}
+
+test "a total is no nearer than the smallest gift that counts toward it" {
+  expect line_for([`"bonus": 99, "at_total": 1, "min_gift": 81`, third_donor])
+    .starts_with("2 new donors")
+}
+
+test "once a bonus is open, it doesn't matter when it started" {
+  early = `"bonus": 99, "at_donor": 9, "from": "18:00"`
+  expect line_for([early, `"bonus": 9, "at_donor": 1, "from": "20:00"`])
+    == "1 new donor will win $9 from Lee."
+}
+
+test "a bonus for any of the causes can be named" {
+  cause = each(0..3)
+  pledged = SmallOffer {
+    reward: :donors(0),
+    cap: 50,
+    cause,
+    min_gift: none,
+    from: none,
+    until: none,
+  }
+
+  plan = model.appeal_of([SmallSponsor { cap: none, offers: [pledged] }])
+  expect line(Night.new(plan, [], WallTime(0)), WallTime(0))
+    == "1 new donor to {model.cause_names[cause]} will win $1 from Bank."
 }

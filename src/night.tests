@@ -23,6 +23,7 @@ test "a pledge waits for its time" {
 
 test "a donor is known by name, however it's spaced or capitalized" {
   expect night_of([], ["19:00,Zoë Li,1,Roof", "19:00,ZOË  LI,1,Youth"]).donor_count == 1
+  expect night_of([], ["19:00,Zo\u{eb},1,Roof", "19:00,Zoe\u{308},1,Roof"]).donor_count == 1
   line = "19:00,{each("", "Anon", "anonymous")},1,Roof"
   expect night_of([], [line, line]).donor_count == 2
 }

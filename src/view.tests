@@ -105,3 +105,16 @@ test "no keys break a screen of any size" (
     _ = seat.press("")
   }
 }
+
+test "what the screen promises at this second is what a pledge typed at this second gets" {
+  var seat = Seat.new(["19:00,Ann,40,Roof"])
+  window = `"bonus": 25, "at_total": 100, "from": "20:00:07", "until": "20:00:08"`
+  io.save("appeal.json", appeal_text([sponsor("Lee", [window])]))
+  seat.app.desk.refresh(at("20:00:07"))
+  expect seat.press("o").text().contains("$25 left, ends in 0:01")
+
+  before = seat.press("b").text()
+  expect before.contains("HOST  $100 more in gifts before 20:00:08 will win $25 from Lee.")
+  expect before.contains("$100 → $125")
+  expect seat.press("aBo\r100\ry\r").text().contains("Bo gave $100 to Youth and unlocked $25")
+}

@@ -12,6 +12,10 @@ test "every term of an offer is put into words" {
     ),
     (`"percent": 25, "cap": 9, "per_gift": 5`, "Adds 25% to gifts, adding up to $5 each"),
     (`"bonus": 9, "at_donor": 100`, "$9 at the 100th donor"),
+    (
+      `"bonus": 9, "at_donor": 2, "cause": "Roof", "min_gift": 5`,
+      "$9 at the 2nd donor of $5+ to Roof",
+    ),
     (`"bonus": 9, "at_total": 100, "cause": "Youth"`, "$9 at $100 in gifts to Youth"),
   )
   plan = night_of([sponsor("Bank", [fields])], []).appeal
@@ -43,4 +47,8 @@ test "all of a sponsor's offers run out with the sponsor's cap" {
   offers = [`"bonus": 10, "at_donor": 1`, `"percent": 100, "cap": 99`, `"bonus": 5, "at_donor": 1`]
   expect statuses(offers, "30", "21:00")
     == ["Won, paid $10", "Ran out, paid $20", "Ran out, paid $0"]
+}
+
+test "an offer has no more left than its sponsor's cap does" {
+  expect statuses([`"percent": 100, "cap": 99`], "50", "21:00") == ["$10 left"]
 }
