@@ -192,3 +192,25 @@ test "no pledge is saved into a list that can't be read" {
   expect desk.enter(edit entry) fails Problem { .. }
   expect io.read("pledges.csv") == damaged
 }
+
+test "a failed save is taken to have reached a list that can't be read" {
+  desk = desk_with([])
+  row = Row { number: 2, cells: pledge_from("Bo").cells }
+  expect not desk.may_have_listed(row)
+  io.remove("pledges.csv")
+  expect desk.may_have_listed(row)
+}
+
+test "a crash during a correction leaves every pledge in the list, old or corrected" {
+  var desk = desk_with(["19:00,Ann,50,Roof", "19:01,Bo,5,Roof"])
+  original = desk.night.pledges[0].row
+  simulate(() => sim.with_crashes(() => {
+    var own = copy desk, entry = Entry { cells: Cells { ..original.cells, amount: "60" }, original }
+    own.enter(edit entry) catch _ {}
+  }))
+
+  Disk.restart(Sim.below(9))
+  expect ["50", "60"].any(amount => {
+    io.read_text("pledges.csv") == list_text(["19:00,Ann,{amount},Roof", "19:01,Bo,5,Roof"])
+  })
+}

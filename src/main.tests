@@ -125,3 +125,17 @@ test "the second of two corrections to a pledge is refused" with scenarios {
     expect read_file("pledges.csv") == list_text(["19:00,Ann,300,Roof"])
   })
 }
+
+// The simulated clock starts just after 09:00 UTC.
+test "on the night itself, the clock is the hall's local time" with scenarios {
+  offers = appeal_text([])
+  scenarios.run(
+    main,
+    autostart: false,
+    settings: ["TZ=EST5"],
+    files: [("appeal.json", offers.bytes)],
+    () => {
+      expect shows(start_command("appeal.json new.csv", has_terminal: true), "2027-03-01 04:00")
+    },
+  )
+}

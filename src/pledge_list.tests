@@ -62,3 +62,9 @@ test "any name reads back, and makes just one row" (name: Text) {
   cells = Cells { ..ann, donor: unicode.trim(donor) }
   expect rows(with_entry(empty, Entry { cells }).0) == [Row { number: 2, cells }]
 }
+
+test "a second try leaves other pledges alone, in its row or just like it" {
+  retry = Entry { cells: ann, attempts: [Row { number: 3, cells: ann }] }
+  text = listing("19:00,Ann,50,Roof\n19:00,Bo,5,Roof\n")
+  expect with_entry(text, retry).0 == text + "19:00,Ann,50,Roof\n"
+}

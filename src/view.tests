@@ -1,5 +1,6 @@
 // A Session runs the view with no terminal.
 import io
+import sim
 import system { FakeDisk }
 import ./samples { appeal_text, at, list_text, sponsor }
 
@@ -117,4 +118,12 @@ test "what the screen promises at this second is what a pledge typed at this sec
   expect before.contains("HOST  $100 more in gifts before 20:00:08 will win $25 from Lee.")
   expect before.contains("$100 → $125")
   expect seat.press("aBo\r100\ry\r").text().contains("Bo gave $100 to Youth and unlocked $25")
+}
+
+test "pressing Enter until a pledge is saved lists it once, however its saves fail" {
+  var seat = Seat.new([])
+  _ = seat.press("aAnn\r5\rr")
+  _ = simulate(() => seat.press("\r"))
+  if seat.app.form is not none { _ = seat.press("\r") }
+  expect list_is(["20:00:07,Ann,5,Roof"])
 }
