@@ -2,7 +2,7 @@
 // other sponsor has paid.
 part proofs/account
 
-import ./gift { Donors, Gift, donors_follow_one_more }
+import ./gift { Donors, Gift }
 import ./money { Amount, Money }
 import ./offer { DonorCount, Offer, Percent, Scope, Sponsor }
 import ./promise { covered_cents, covered_donors, covers, earned, match_cents, owed }

@@ -46,20 +46,3 @@ pub spec fn Donors.has_counted(self, gift: Gift, before: Donors) -> Bool {
     @named.has(name) == (before.named.has(name) or gift.donor == name)
   }
 }
-
-pub proof fn donors_follow_one_more(
-  before: Donors,
-  after: Donors,
-  scope: Scope,
-  gifts: [Gift],
-  gift: Gift,
-) {
-  require before.follows(scope, gifts)
-  require if covers(scope, gift) {
-    after.has_counted(gift, before)
-  } else {
-    identical(after, before)
-  }
-
-  claim after.follows(scope, gifts + [gift])
-}

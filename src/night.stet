@@ -3,7 +3,7 @@ part proofs/night
 
 import unicode
 import ./appeal { Appeal }
-import ./gift { Donors, Gift, donors_follow_one_more }
+import ./gift { Donors, Gift }
 import ./money { Amount, Money, parse_dollars }
 import ./offer { CauseId, Offer, Scope, Sponsor }
 import ./pledge_list { Cells, Row }
@@ -111,6 +111,7 @@ fn arrivals_of(pledges: [Pledge]) -> List<Arrival> {
 
   var arrivals = List<Arrival>()
   for index, pledge in pledges {
+    // So far, these are the pledges that count, in the list's order.
     invariant are_counted(arrivals, pledges[..index])
     invariant every later in 0..arrivals.size {
       every earlier in 0..later { arrivals[earlier].pledge < arrivals[later].pledge }
@@ -132,10 +133,7 @@ fn count_donors(gifts: [Gift]) -> Size {
   for index, given in gifts {
     invariant donors.follows(Scope {}, gifts[..index])
 
-    spec before = donors
     donors.add(given)
-    proof donors_follow_one_more(before, donors, Scope {}, gifts[..index], given)
-    prove gifts[..index + 1] == gifts[..index] + [given]
   }
 
   donors.count

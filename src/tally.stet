@@ -41,12 +41,12 @@ pub fn Tally.new(appeal: Appeal, gifts: [Gift]) -> Tally {
   }
 
   for index, gift in gifts {
+    // At each step, this is the tally of the gifts so far.
     invariant tally.follows(appeal, gifts[..index])
 
     spec before = tally
     tally.add(gift)
     proof tally_follows_one_more(before, tally, appeal, gifts[..index], gift)
-    prove gifts[..index + 1] == gifts[..index] + [gift]
   }
 
   tally

@@ -1,23 +1,10 @@
 // Why an account that takes one gift at a time pays what's owed for the whole list.
 part of account
 
-proof fn due_is_newly_earned(progress: Progress, gifts: [Gift], gift: Gift) {
-  require progress.follows(gifts)
-
-  claim earned(progress.offer, gifts) <= earned(progress.offer, gifts + [gift])
-  claim if progress.paid.units == earned(progress.offer, gifts) {
-    progress.paid.units + progress.due_for(gift).units == earned(progress.offer, gifts + [gift])
-  }
-}
-
 proof fn offer_follows_one_more(before: Progress, after: Progress, gifts: [Gift], gift: Gift) {
   require before.follows(gifts), after.has_counted(gift, before)
 
   claim after.follows(gifts + [gift])
-
-  if before.offer.reward is :bonus(:donors(_)) and not before.is_won() {
-    donors_follow_one_more(before.donors, after.donors, before.offer.scope, gifts, gift)
-  }
 }
 
 pub proof fn follows_one_more(
@@ -30,10 +17,6 @@ pub proof fn follows_one_more(
   require before.follows(sponsor, gifts), after.has_counted(gift, before)
 
   claim after.follows(sponsor, gifts + [gift])
-
-  prove if before.is_spent() {
-    every index, progress in after.offers { progress.paid == before.offers[index].paid }
-  }
 
   prove every index, progress in after.offers {
     progress.follows(gifts + [gift])
@@ -61,7 +44,5 @@ pub proof fn would_pay_what_is_owed(account: Account, sponsor: Sponsor, gifts: [
       and (account.is_spent()
         or progress.paid.units + progress.due_for(gift).units
           == earned(progress.offer, gifts + [gift]))
-  } by {
-    due_is_newly_earned(progress, gifts, gift)
   }
 }

@@ -31,12 +31,10 @@ pub proof fn asked_gifts_win(
   claim before.offers[index].paid == 0 and after.offers[index].paid >= asked.assured
 
   offer = sponsor.offers[index]
-  prove every given in later {
-    if covers(asked.scope, given) { covers(offer.scope, given) }
-  }
 
-  prove covered_cents(offer.scope, later) >= covered_cents(asked.scope, later)
   prove earned(offer, earlier + later) == offer.cap.units
+
+  // Only a spent cap can cut the bonus short, and the other offers can't have taken more than this.
   if after.is_spent() and not before.is_spent() {
     prove every at, progress in after.offers {
       progress.paid.units <= most_cents(before.offers[at], now)
@@ -45,9 +43,6 @@ pub proof fn asked_gifts_win(
         expired_earns_no_more(progress.offer, earlier, later)
       }
     }
-
-    prove after.paid.units - after.offers[index].paid.units
-      <= before.offers.sum(other => most_cents(other, now)) - offer.cap.units
   }
 }
 
@@ -55,18 +50,4 @@ proof fn expired_earns_no_more(offer: Offer, earlier: [Gift], later: [Gift]) {
   require every given in later { not covers(offer.scope, given) }
 
   claim earned(offer, earlier + later) == earned(offer, earlier)
-
-  uncovered_gifts_add_no_donor(offer.scope, earlier, later)
-  prove later.sum(given => match_cents(offer, given)) == 0
-}
-
-proof fn uncovered_gifts_add_no_donor(scope: Scope, earlier: [Gift], later: [Gift]) {
-  require every given in later { not covers(scope, given) }
-
-  claim covered_donors(scope, earlier + later) == covered_donors(scope, earlier)
-
-  if later.size > 0 {
-    uncovered_gifts_add_no_donor(scope, earlier, later[..later.size - 1])
-    prove (earlier + later)[..earlier.size + later.size - 1] == earlier + later[..later.size - 1]
-  }
 }

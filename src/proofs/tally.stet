@@ -31,12 +31,6 @@ proof fn tally_follows_one_more(
     follows_one_more(before.accounts[at], account, appeal.sponsors[at], gifts, gift)
   }
 
-  prove every at, given in all {
-    after.unlocked[at].units == unlocks(appeal.sponsors, all[..at], given)
-  } by {
-    prove all[..at] == gifts[..at]
-  }
-
   prove every cause, fund in after.funds {
     fund.matched.units == unlocked_for(cause, all, after.unlocked)
   } by {
@@ -62,11 +56,7 @@ pub proof fn same_gifts_give_same_totals(one: Tally, other: Tally, appeal: Appea
 
   claim one.has_totals_of(other)
 
-  prove one.unlocked == other.unlocked
-  prove every at, account in one.accounts { account.paid == other.accounts[at].paid } by {
-    pays_what_is_owed(account, appeal.sponsors[at], gifts)
-    pays_what_is_owed(other.accounts[at], appeal.sponsors[at], gifts)
-  }
+  prove every at, account in one.accounts { account.paid == other.accounts[at].paid }
 }
 
 pub proof fn cause_rises_by_gift(
@@ -85,11 +75,7 @@ pub proof fn cause_rises_by_gift(
     == before.funds[gift.cause].matched.units + unlocks(appeal.sponsors, gifts, gift)
 
   all = gifts + [gift]
-  prove every at in 0..gifts.size { after.unlocked[at] == before.unlocked[at] } by {
-    prove all[..at] == gifts[..at]
-  }
+  prove every at in 0..gifts.size { after.unlocked[at] == before.unlocked[at] }
 
-  prove after.unlocked == before.unlocked + [after.unlocked[gifts.size]]
   prove all[..gifts.size] == gifts
-  unlocked_for_one_more(gift.cause, gifts, before.unlocked, gift, after.unlocked[gifts.size])
 }
