@@ -1,6 +1,14 @@
 # Notes
 
 ## Open questions
+- **Should a bonus be set aside from its sponsor's cap?** It isn't, so the sponsor's matches can
+  leave it with nothing, even while they match the very gifts that reach it. The host's line then
+  warns "if their cap lasts", or leaves the bonus out.
+- **May the list have a column that identifies each pledge?** It has none, so rule 7 has a gap. A
+  save that reports a failure may still have happened, and the next try knows its row only by its
+  place and its cells. That try doubles the pledge if someone has changed or moved the row meanwhile.
+  It loses one if a like pledge took that row just as the save failed, or while the list couldn't be
+  read.
 - **Is a cap for one offer, or for a sponsor's whole night?** Both are kept. Every offer has a cap,
   and a sponsor may have another over all of theirs. That one is spent first come, first served, so
   it can cut a bonus short.
@@ -48,7 +56,7 @@
   good contents stay in force under a warning, and no pledge is saved into a list that can't be read.
 - A correction is refused if someone else has changed or moved that row since it was opened.
 - A save waits 5 seconds for other volunteers' saves, and for programs that have locked the list. If
-  it fails, the pledge stays in the form.
+  it fails, the pledge stays in the form. A list that can be replaced but not locked is still saved.
 - Times have no zone, so an hour that's repeated when the clocks go back is the same hour twice.
 - Causes and live offers that don't fit on the board take turns of 8 seconds. Offers that are over
   are shown there only if there's room. A bonus is celebrated for 20 seconds after the winning gift.

@@ -66,23 +66,38 @@ For any other day, write `2027-03-01 14:00`.
 
 ## What's proved
 
-For any offers and any list of gifts:
+The proofs begin once the offers and each row's cells have been read, and end at the figures that
+are handed to the screen. `src/promise.stet` defines what sponsors owe. For any offers and any list:
 
+- The gifts that are counted are just the sound pledges whose time has come, each once, in order of
+  time and then of the list. The number of donors and the median gift are those of these gifts.
 - No offer pays beyond its cap, and no sponsor beyond theirs.
-- A cause's money from donors is exactly the sum of its own gifts. Counting a gift and what it
-  unlocks changes no other cause's total, and together the causes hold just what the sponsors pay.
-- Matching money is never matched. A match pays no more than its percentage of the donors' gifts
-  that it covers, and a bonus for a total pays nothing until those gifts alone reach it.
-- A sponsor pays for a gift what was previewed for that gift. Adding up the sponsors' previews for
-  the board is only tested.
+- Within those caps, each sponsor pays all that they promised, to the cent, and each gift unlocks
+  just what it adds to their bills. That's the amount that goes with it in "and unlocked $X".
+- A cause holds its own gifts and what they unlock, and nothing else.
+- Matching money is never matched, and never counts toward a bonus.
+- Two lists whose rows read the same give the same totals, so a corrected mistake leaves no trace.
+  The totals are always those for the text that was last read successfully from each file, and for
+  the time of the last refresh. Writing the correction to the file is only tested.
+- If a new donor's pledge is the next one, at the same second, its cause rises by just what the board
+  previewed.
+- Once the gifts that the host asks for have come, the bonus has paid at least the part that was
+  reckoned to be assured, whatever else was given meanwhile. That part may be nothing. It's only
+  tested that the line says "will win" when it's the whole prize, and "up to" when it's some.
 - The level that's worked out for a thermometer reaches the top only at the goal.
 
 ## What's only tested
 
-- Which gifts an offer covers, counting donors, and that each gift gets all that it's due. These are
-  compared with a separate model, to the cent, on generated nights.
-- That correcting a pledge gives the same totals as entering it correctly. Every total is worked out
-  afresh from the list, and generated mistakes are corrected through a simulated disk.
-- That doing what the host's line says wins the bonus.
-- That no pledge is lost or doubled when volunteers save at once, or a save fails and is tried again.
-- Reading both files, and all drawing and keys. The built program is run on 100,000 pledges.
+- The prize in the host's line, and that a bonus is named only if it can be won. Each way of giving
+  that NOTES.md lists is played out on generated nights, and those that the line allows have to win
+  more than $0. Which bonus is nearest is tested on examples.
+- Which of a sponsor's offers is cut short when their cap runs out.
+- That the board puts each figure and thermometer under the right cause. Its totals, previews and
+  latest gifts are compared with a separate model on generated lists.
+- That a correction changes just its own row. Generated mistakes are corrected on a simulated disk.
+- That no pledge is lost or doubled when volunteers save at once, another program locks the list and
+  adds to it, a save fails and is tried again, or the program crashes. NOTES.md has the exceptions.
+- Reading both files, including amounts, times and which names are one donor, and all drawing and
+  keys. The built program is run on 100,000 pledges.
+
+Overflow, and that a gift's cause is one of the appeal's, are checked as the program runs.
