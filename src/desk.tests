@@ -214,3 +214,18 @@ test "a crash during a correction leaves every pledge in the list, old or correc
     io.read_text("pledges.csv") == list_text(["19:00,Ann,{amount},Roof", "19:01,Bo,5,Roof"])
   })
 }
+
+// Adds a line as any program might, through a file that it has already opened.
+fn add_through(list: io.File, donor: Str) {
+  list.lock()
+  list.add("19:30,{donor},10,Roof\n")
+  list.unlock()
+}
+
+test "a program that keeps the list open can still add to it after a pledge is saved" {
+  var desk = desk_with([]), entry = pledge_from("Ann")
+  list = io.open_to_write("pledges.csv")
+  desk.enter(edit entry)
+  add_through(list, "Bo")
+  expect listed_donors() == ["Ann", "Bo"]
+}
