@@ -229,3 +229,38 @@ test "a program that keeps the list open can still add to it after a pledge is s
   add_through(list, "Bo")
   expect listed_donors() == ["Ann", "Bo"]
 }
+
+fn new_or_corrected(desk: Desk, is_new: Bool) -> Entry {
+  Entry { ..pledge_from("Ann"), original: if is_new { none } else { desk.night.pledges[0].row } }
+}
+
+// The save comes after 20 ms. Bo's program has the list open from the start, and the other two open
+// it just to add a line, at about the time of the save.
+fn add_from_elsewhere(open_for: Duration) {
+  _ = tasks.map(["Bo", "Cy", "Di"], donor => {
+    if donor != "Bo" { _ = tasks.sleep(20ms) }
+    list = io.open_to_write("pledges.csv", durable: false)
+    if donor == "Bo" { _ = tasks.sleep(open_for) }
+    add_through(list, donor)
+  })
+}
+
+test "every line that other programs add is kept once, whenever they opened the list" {
+  (is_new, open_for) = (each(true, false), each(0s, 2s, 1m))
+  var desk = desk_with(["19:00,Al,10,Roof"]), entry = new_or_corrected(desk, is_new)
+  (is_saved, _) = simulate(only: [], () => {
+    sim.set_max_delay(5ms)
+    tasks.all(
+      () => {
+        _ = tasks.sleep(20ms)
+        desk.enter(edit entry) catch _ { return false }
+        true
+      },
+      () => add_from_elsewhere(open_for),
+    )
+  })
+
+  own: List<Text> = if is_new { ["Al", "Ann"] } else if is_saved { ["Ann"] } else { ["Al"] }
+  expect listed_donors().sorted() == own + ["Bo", "Cy", "Di"]
+  expect is_saved == (is_new or open_for < 5s)
+}
