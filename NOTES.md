@@ -9,6 +9,13 @@
   place and its cells. That try doubles the pledge if someone has changed or moved the row meanwhile.
   It loses one if a like pledge took that row just as the save failed, or while the list couldn't be
   read.
+- **Will another program, such as a card reader, keep the list open all night?** A save replaces the
+  file, so that a crash can't damage it, and such a program would go on writing to the old one. So
+  while the list is open, corrections are refused, and a new pledge is added in place, where a
+  failing disk or a power cut can leave part of its line. Only Linux can tell that it's open, and
+  only for the user's own file, not reached through a link. Otherwise a correction goes ahead, and
+  that program's later lines are lost. Adding corrections as new rows would close this gap, but the
+  amounts in a spreadsheet would no longer add up.
 - **Is a cap for one offer, or for a sponsor's whole night?** Both are kept. Every offer has a cap,
   and a sponsor may have another over all of theirs. That one is spent first come, first served, so
   it can cut a bonus short.
@@ -57,6 +64,8 @@
 - A correction is refused if someone else has changed or moved that row since it was opened.
 - A save waits 5 seconds for other volunteers' saves, and for programs that have locked the list. If
   it fails, the pledge stays in the form. A list that can be replaced but not locked is still saved.
+- A program that opens the list while it's being replaced has a tenth of a second to add its line,
+  which is then moved to the new list.
 - Times have no zone, so an hour that's repeated when the clocks go back is the same hour twice.
 - Causes and live offers that don't fit on the board take turns of 8 seconds. Offers that are over
   are shown there only if there's room. A bonus is celebrated for 20 seconds after the winning gift.

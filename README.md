@@ -57,9 +57,9 @@ time,donor,amount,cause
 ```
 
 Several volunteers can each run the program on the same list, on one computer. Other programs can
-add lines to it, and should lock it with `flock` while they do, or a line that's added at the very
-instant of a save can be lost. Don't keep it open in a spreadsheet meanwhile, since saving that
-would overwrite the volunteers' pledges.
+add lines to it. For each line, they should open the list, lock it with `flock`, write and close it
+at once. While one keeps it open, pledges can be added but not corrected. Don't keep it open in a
+spreadsheet meanwhile, since saving that would overwrite the volunteers' pledges.
 
 Times are on the local 24-hour clock, on the appeal's date. One before 05:00 is the next morning.
 For any other day, write `2027-03-01 14:00`.
@@ -95,8 +95,8 @@ are handed to the screen. `src/promise.stet` defines what sponsors owe. For any 
 - That the board puts each figure and thermometer under the right cause. Its totals, previews and
   latest gifts are compared with a separate model on generated lists.
 - That a correction changes just its own row. Generated mistakes are corrected on a simulated disk.
-- That no pledge is lost or doubled when volunteers save at once, another program locks the list and
-  adds to it, a save fails and is tried again, or the program crashes. NOTES.md has the exceptions.
+- That no pledge is lost or doubled when volunteers save at once, other programs add to the list or
+  keep it open, a save fails and is tried again, or the program crashes. NOTES.md has the exceptions.
 - Reading both files, including amounts, times and which names are one donor, and all drawing and
   keys. The built program is run on 100,000 pledges.
 

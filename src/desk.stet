@@ -4,10 +4,8 @@ import ./appeal { Appeal }
 import ./night { Night }
 import ./pledge_list { Entry, Row }
 import ./problem { Problem }
+import ./saving
 import ./wall_time { WallTime }
-
-// How long a save waits for other volunteers' saves. The screen is frozen meanwhile.
-const time_to_wait = 5s
 
 // A file, and the last text in it that made sense. The screen's state is copied for each event, so
 // whatever grows with the list is Frozen.
@@ -85,17 +83,7 @@ pub fn Desk.enter(edit self, edit entry: Entry) {
   _ = night.read_gift(entry.cells, @night.appeal)
 
   var attempt: Row? = none
-  deadline = Clock.monotonic() + time_to_wait
-  {
-    _lock = lock_list(@list_file.path, deadline)
-    io.update(@list_file.path, wait: time_until(deadline), contents => {
-      bytes = contents else fail io.error(@list_file.path, :missing)
-      text = bytes.utf8() else fail io.error(@list_file.path, :not_utf8)
-      (changed, row) = pledge_list.with_entry(text, entry)
-      attempt = row
-      changed.into_bytes()
-    })
-  } catch e {
+  saving.save(@list_file.path, entry, edit attempt) catch e {
     if attempt is some(row) and @may_have_listed(row) { entry.attempts.push(row) }
     match e {
       Problem(refusal) => fail refusal
@@ -105,20 +93,6 @@ pub fn Desk.enter(edit self, edit entry: Entry) {
 
   @refresh(@now)
 }
-
-// `io.update` waits only for other updates. A program that adds lines locks the list itself, so
-// that lock is held too, or a line that it added just before the list was replaced would be lost.
-// A list that can be replaced but not locked, such as another user's, is saved without it.
-fn lock_list(path: Path, deadline: MonotonicTime) -> io.Appender? {
-  // Opening a missing list would create it.
-  if not io.exists(path) { fail io.error(path, :missing) }
-  io.open_appender(path, wait: time_until(deadline)) catch e {
-    if e.reason is :denied | :unsupported { return none }
-    fail e
-  }
-}
-
-fn time_until(deadline: MonotonicTime) -> Duration { max(deadline - Clock.monotonic(), 0s) }
 
 // Looks at once whether a failed save reached the list. By the next try, the same row could be
 // another volunteer's pledge.

@@ -264,3 +264,30 @@ test "every line that other programs add is kept once, whenever they opened the 
   expect listed_donors().sorted() == own + ["Bo", "Cy", "Di"]
   expect is_saved == (is_new or open_for < 5s)
 }
+
+test "a correction is refused while another program keeps the list open" {
+  var desk = desk_with(["19:00,Al,10,Roof"]), entry = new_or_corrected(desk, false)
+  list = io.open_to_write("pledges.csv")
+  expect desk.enter(edit entry) fails Problem {
+    message: "another program has the list open, and has to close it first",
+  }
+
+  list.close()
+  desk.enter(edit entry)
+  expect listed_donors() == ["Ann"]
+}
+
+test "in a list that's kept open, a failed save leaves at most a part of its own line" {
+  var desk = desk_with(["19:00,Ann,50,Roof"]), entry = pledge_from("Bo")
+  _list = io.open_to_write("pledges.csv")
+  is_saved = simulate(() => {
+    desk.enter(edit entry) catch _ { return false }
+    true
+  })
+
+  if is_saved { Disk.restart(Sim.below(9)) }
+  (text, whole) =
+    (io.read_text("pledges.csv"), list_text(["19:00,Ann,50,Roof", "19:30,Bo,10,Roof"]))
+  expect text.starts_with(list_text(["19:00,Ann,50,Roof"])) and whole.starts_with(text)
+  if is_saved { expect text == whole }
+}

@@ -86,7 +86,8 @@ pub const empty = "\u{feff}time,donor,amount,cause\n"
 // earlier tries may have left.
 pub data Entry { cells: Cells = Cells {}, original: Row? = none, attempts: List<Row> = [] }
 
-// Returns the list with the entry in it, and the entry's row. A correction keeps its place.
+// Returns the list with the entry in it, and the entry's row. A correction keeps its place, and a
+// new pledge only adds to the text.
 pub fn with_entry(text: Str, entry: Entry) -> (Text, Row) {
   target = rows(text).first_where(row => row == entry.original or entry.attempts.has(row))?.number
   if target is none and entry.original is not none {
@@ -95,9 +96,11 @@ pub fn with_entry(text: Str, entry: Entry) -> (Text, Row) {
 
   strict = repaired(text)
   writer = csv.Writer.for_people(',')
-  changed = csv.with_changes(strict, writer, changes(strict, entry.cells, target)) catch _ {
+  var changed = csv.with_changes(strict, writer, changes(strict, entry.cells, target)) catch _ {
     panic("the list has just been read, and has the row")
   }
+
+  if target is none { changed = text + changed[strict.size..] }
 
   written = rows(changed)
   row = written.last_where(row => target is none or row.number == target)

@@ -68,3 +68,12 @@ test "a second try leaves other pledges alone, in its row or just like it" {
   text = listing("19:00,Ann,50,Roof\n19:00,Bo,5,Roof\n")
   expect with_entry(text, retry).0 == text + "19:00,Ann,50,Roof\n"
 }
+
+test "a new pledge only adds to the text, however the rest of it was typed" (pieces: List<u8>) {
+  typed: [Str] = ["19:00", "Al", ",", ",", " ", "\"", "\n", "\r", "\r\n"]
+  text = "time,donor,amount,cause{each("\n", "\r\n", "\r")}"
+    + pieces.map(piece => typed[piece % typed.size]).join("")
+  before = rows(text) catch _ { return }
+  (changed, row) = with_entry(text, Entry { cells: ann })
+  expect changed.starts_with(text) and row.cells == ann and rows(changed) == before + [row]
+}
