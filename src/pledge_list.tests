@@ -77,3 +77,9 @@ test "a new pledge only adds to the text, however the rest of it was typed" (pie
   (changed, row) = with_entry(text, Entry { cells: ann })
   expect changed.starts_with(text) and row.cells == ann and rows(changed) == before + [row]
 }
+
+test "ditto marks don't make one row of two pledges" {
+  expect rows(listing("19:00,Ann,50,Roof\n19:01,\",500,Roof\n19:02,\",20,Youth\n")) fails Problem {
+    message: "a quote in row 3 joins it to the pledges below it",
+  }
+}
