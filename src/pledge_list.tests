@@ -83,3 +83,35 @@ test "ditto marks don't make one row of two pledges" {
     message: "a quote in row 3 joins it to the pledges below it",
   }
 }
+
+// A stray quote at the start or the end of a cell, or in its place.
+type Place = Int where 0 <= it <= 4
+type Slip = before(Place) | after(Place) | ditto(Place)
+
+fn typed_line(cells: [Str; 5], slip: Slip?, first: Place) -> Text {
+  var typed = List.filled_by(5, at => "{cells[at]}")
+  if slip is some(:before(at)) { typed[at] = "\"{typed[at]}" }
+  if slip is some(:after(at)) { typed[at] = "{typed[at]}\"" }
+  if slip is some(:ditto(at)) { typed[at] = "\"" }
+  (typed[first..] + typed[..first]).join(",") + "\n"
+}
+
+test "each line of pledges is a row, or the list is refused, wherever quotes stray" (
+  slips: List<Slip?>,
+  first: Place,
+) {
+  lines = slips.map(slip => typed_line(["19:00", "Ann", "50", "Roof", "7"], slip, first))
+  header = typed_line(["time", "donor", "amount", "cause", "table"], none, first)
+  found = rows(header + lines.join("")) catch _ {
+    expect slips.any(slip => slip is not none)
+    return
+  }
+
+  expect found.size == lines.size
+}
+
+test "a note or an address may have several lines" {
+  note = each("Flat 2,\n1 High St, Leeds, 12, UK", "Called back\n19:30, left a message", "\n\n")
+  expect rows("time,donor,amount,cause,note\n19:00,Ann,50,Roof,\"{note}\"\n")
+    == [Row { number: 2, cells: ann }]
+}
