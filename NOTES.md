@@ -59,6 +59,8 @@
 - An amount is under $1,000,000,000, and a percentage is a whole number from 1 to 1,000,000. A comma
   in an amount has to mark thousands, and an hour needs two digits.
 - The list may have other columns, which are kept, and its columns may be in any order.
+- A list can't be read if a quote isn't closed, or if two stray ones, such as ditto marks, join lines
+  that look like pledges. Other cells may have several lines.
 - A file that can't be read stops the program from starting, with exit code 1. Later on, its last
   good contents stay in force under a warning, and no pledge is saved into a list that can't be read.
 - A correction is refused if someone else has changed or moved that row since it was opened.

@@ -2,6 +2,7 @@
 // row with a mistake in it can still be shown and corrected.
 import csv
 import unicode
+import ./money { parse_dollars }
 import ./problem { Problem }
 
 pub data Cells { time: Text = "", donor: Text = "", amount: Text = "", cause: Text = "" }
@@ -40,6 +41,10 @@ fn next_row(edit reader: csv.Reader) -> Bool {
 
 fn Columns.current_row(self, reader: csv.Reader) -> Row {
   row = reader.row
+  if @has_several_pledges(row) {
+    fail Problem { message: "a quote in row {reader.row_number} joins it to the pledges below it" }
+  }
+
   cells = Cells {
     time: cell(row, @time),
     donor: cell(row, @donor),
@@ -49,6 +54,30 @@ fn Columns.current_row(self, reader: csv.Reader) -> Row {
 
   overflows = row.size > @count and row[@count..].any(extra => not extra.is_blank())
   Row { number: reader.row_number, cells, overflows }
+}
+
+// Two stray quotes, such as ditto marks, make one cell of all the lines between them. A note may
+// have several lines too, but those don't look like pledges.
+fn Columns.has_several_pledges(self, row: [Text]) -> Bool {
+  if not row.any(written => has_line_break(written)) { return false }
+  joined = row
+    .map(written => if has_line_break(written) { copy written } else { written.replace(",", "") })
+    .join(",")
+  joined.split_in(line_ends).count(line => @looks_like_pledge(line)) > 1
+}
+
+const line_ends = ascii_set("\r\n")
+
+fn has_line_break(text: Str) -> Bool { text.find_in(line_ends) is not none }
+
+// The line has a time, an amount and a cause, though a ditto mark may have left a gap for one.
+fn Columns.looks_like_pledge(self, line: Str) -> Bool {
+  parts = line.split(',').map(part => part.trim())
+  if parts.size <= max(max(@time, @donor), max(@amount, @cause)) { return false }
+  (time, amount, cause) = (parts[@time], parts[@amount], parts[@cause])
+  [time, amount, cause].count(part => part.is_empty()) <= 1
+    and (time.is_empty() or (time.contains(":") and time.bytes.any(byte => byte.is_digit())))
+    and (amount.is_empty() or parse_dollars(amount) is not none)
 }
 
 // A row may leave off its last cells.
