@@ -291,3 +291,11 @@ test "in a list that's kept open, a failed save leaves at most a part of its own
   expect text.starts_with(list_text(["19:00,Ann,50,Roof"])) and whole.starts_with(text)
   if is_saved { expect text == whole }
 }
+
+test "a line that's added after a save starts a row of its own" {
+  var desk = desk_with([]), entry = pledge_from("Ann")
+  io.save("pledges.csv", "time,donor,amount,cause")
+  desk.enter(edit entry)
+  add_through(io.open_to_write("pledges.csv"), "Bo")
+  expect listed_donors() == ["Ann", "Bo"]
+}

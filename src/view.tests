@@ -127,3 +127,8 @@ test "pressing Enter until a pledge is saved lists it once, however its saves fa
   if seat.app.form is not none { _ = seat.press("\r") }
   expect list_is(["20:00:07,Ann,5,Roof"])
 }
+
+test "a correction doesn't erase a pledge that was run onto the same line without showing it" {
+  var seat = Seat.new(["19:00,Ann,50,Roof19:01,Bo,500,Youth"])
+  expect seat.press("p\r").text().contains("Bo, 500, Youth")
+}
