@@ -132,3 +132,22 @@ test "a correction doesn't erase a pledge that was run onto the same line withou
   var seat = Seat.new(["19:00,Ann,50,Roof19:01,Bo,500,Youth"])
   expect seat.press("p\r").text().contains("Bo, 500, Youth")
 }
+
+type Extra = Int where 0 <= it <= 12
+
+test "whatever a correction takes out of the list was in the form" (extra: Extra, gap: Extra) {
+  surplus = List.filled_by(extra, at => if at == gap { "" } else { "cell{at}x" })
+  var seat = Seat.new([(["19:00", "Ann", "50", "Roof"].map(cell => "{cell}") + surplus).join(",")])
+  form = seat.press("p\r").text()
+  _ = seat.press("\r")
+  expect seat.app.form is none and seat.app.desk.night.value.raised() == 100
+  expect surplus.all(cell => io.read_text("pledges.csv").contains(cell) or form.contains(cell))
+}
+
+test "a correction is refused if its row has gained cells since the form was opened" {
+  line = "19:00,Ann,50,Roof{each("", ",x")}"
+  var seat = Seat.new([line])
+  _ = seat.press("p\r")
+  io.save("pledges.csv", list_text(["{line},Bo"]))
+  expect seat.press("\r").text().contains("someone else has changed") and list_is(["{line},Bo"])
+}
