@@ -63,6 +63,7 @@
   that look like pledges. Other cells may have several lines.
 - A file that can't be read stops the program from starting, with exit code 1. Later on, its last
   good contents stay in force under a warning, and no pledge is saved into a list that can't be read.
+- Correcting a row that has more cells than the first erases the extra ones, which the form shows.
 - A correction is refused if someone else has changed or moved that row since it was opened.
 - A save waits 5 seconds for other volunteers' saves, and for programs that have locked the list. If
   it fails, the pledge stays in the form. A list that can be replaced but not locked is still saved.

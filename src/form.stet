@@ -20,6 +20,13 @@ pub fn Form.show(edit self, edit desk: Desk) -> Outcome {
   title: Text = if @entry.original is some(row) { "Correct row {row.number}" } else { "New pledge" }
   ui.dialog("pledge", title, width: :fixed(60), () => {
     if @fields(desk.night.appeal) { outcome = @submit(edit desk) }
+    if @entry.original is some(row) and row.overflows() {
+      ui.text(
+        "Saving erases this row's extra cells: {row.extra.join(", ")}",
+        style: ui.theme().error,
+      )
+    }
+
     if @refusal is some(reason) { ui.text("Can't save: {reason}.", style: ui.theme().error) }
     ui.label("enter save  tab next field  esc cancel", style: ui.theme().muted)
     if ui.is_pressed(:escape) { outcome = :canceled }

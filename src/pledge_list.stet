@@ -7,9 +7,11 @@ import ./problem { Problem }
 
 pub data Cells { time: Text = "", donor: Text = "", amount: Text = "", cause: Text = "" }
 
-// `number` is the one that a spreadsheet shows. A row `overflows` if it has cells beyond the
-// header's, as when the comma in 1,000 isn't in quotes.
-pub data Row { number: Size, cells: Cells, overflows: Bool = false }
+// `number` is the one that a spreadsheet shows. `extra` has the cells beyond the header's that
+// aren't blank, as when the comma in 1,000 isn't in quotes.
+pub data Row { number: Size, cells: Cells, extra: List<Text> = [] }
+
+pub fn Row.overflows(self) -> Bool { not @extra.is_empty() }
 
 // Where each cell is in a row. A list may have other columns too, in any order.
 data Columns { time: Size, donor: Size, amount: Size, cause: Size, count: Size }
@@ -52,8 +54,8 @@ fn Columns.current_row(self, reader: csv.Reader) -> Row {
     cause: cell(row, @cause),
   }
 
-  overflows = row.size > @count and row[@count..].any(extra => not extra.is_blank())
-  Row { number: reader.row_number, cells, overflows }
+  extra = row[min(@count, row.size)..].filter(written => not written.is_blank())
+  Row { number: reader.row_number, cells, extra }
 }
 
 // Two stray quotes, such as ditto marks, make one cell of all the lines between them. A note may
@@ -130,6 +132,11 @@ pub fn with_entry(text: Str, entry: Entry) -> (Text, Row) {
   }
 
   if target is none { changed = text + changed[strict.size..] }
+
+  // Otherwise, the next line that another program adds would run on from the last.
+  if not changed.ends_with("\n") {
+    changed += if text.contains("\r\n") { "\r\n" } else { "\n" }
+  }
 
   written = rows(changed)
   row = written.last_where(row => target is none or row.number == target)

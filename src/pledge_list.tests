@@ -14,7 +14,7 @@ test "quotes that were typed by hand are kept" {
 
 test "a row that's too short or too long doesn't spoil the others" {
   found = rows(listing("19:00,Ann\n19:00,Ann,50,Roof,000\n19:00,Ann,50,Roof,\n"))
-  expect found.map(row => row.overflows) == [false, true, false]
+  expect found.map(row => row.overflows()) == [false, true, false]
   expect found.map(row => row.cells) == [Cells { time: "19:00", donor: "Ann" }, ann, ann]
 }
 
@@ -31,7 +31,7 @@ test "a pledge is added in the list's own layout" {
   text = "\u{feff}\"Cause\",Table,Donor,Amount,Time\r\nYouth,7,Bo,5,18:00"
   ending = each("", "\r\n")
   expect with_entry(text + ending, Entry { cells: ann })
-    == ("{text}\r\nRoof,,Ann,50,19:00{ending}", Row { number: 3, cells: ann })
+    == ("{text}\r\nRoof,,Ann,50,19:00\r\n", Row { number: 3, cells: ann })
 }
 
 test "a correction leaves other rows and columns alone" {
@@ -83,7 +83,8 @@ test "a new pledge only adds to the text, however the rest of it was typed" (pie
     + pieces.map(piece => typed[piece % typed.size]).join("")
   before = rows(text) catch _ { return }
   (changed, row) = with_entry(text, Entry { cells: ann })
-  expect changed.starts_with(text) and row.cells == ann and rows(changed) == before + [row]
+  expect changed.starts_with(text) and changed.ends_with("\n")
+  expect row.cells == ann and rows(changed) == before + [row]
 }
 
 test "ditto marks don't make one row of two pledges" {
