@@ -151,3 +151,19 @@ test "a correction is refused if its row has gained cells since the form was ope
   io.save("pledges.csv", list_text(["{line},Bo"]))
   expect seat.press("\r").text().contains("someone else has changed") and list_is(["{line},Bo"])
 }
+
+// Bank doubles gifts for one more second.
+fn at_the_last_second() -> Seat {
+  var seat = Seat.new([])
+  offer = `"percent": 100, "cap": 999, "until": "20:00:08"`
+  io.save("appeal.json", appeal_text([sponsor("Bank", [offer])]))
+  seat.app.desk.refresh(at("20:00:07"))
+  seat
+}
+
+test "a pledge whose cause is mended in the form keeps the match that it was in time for" {
+  var seat = at_the_last_second()
+  expect seat.press("aAnn\r100\rRof\r").text().contains("Can't save")
+  seat.app.desk.refresh(at("20:00:11"))
+  expect seat.press("\x7fof\r").text().contains("$200 raised")
+}
