@@ -8,6 +8,7 @@ with Fs, Disk, FileInfo, FileControl = FakeDisk.new()
 
 const up = "\x1b[A"
 const clear = "\x15"  // Ctrl-U
+const back_tab = "\x1b[Z"
 
 type Seat { app: App, session: ui.Session }
 
@@ -166,4 +167,33 @@ test "a pledge whose cause is mended in the form keeps the match that it was in 
   expect seat.press("aAnn\r100\rRof\r").text().contains("Can't save")
   seat.app.desk.refresh(at("20:00:11"))
   expect seat.press("\x7fof\r").text().contains("$200 raised")
+}
+
+type Setback = wrong_amount | wrong_cause | full_disk | locked_list
+
+test "a pledge is listed as it would have been at the first try, whatever held it up" (
+  setbacks: List<Setback>,
+) {
+  var seat = at_the_last_second()
+  _ = seat.press("aAnn\r")
+  for setback in setbacks {
+    _lock = if setback is :locked_list { io.lock("pledges.csv") } else { none }
+    Fs.free_bytes = if setback is :full_disk { 0 } else { 1 << 20 }
+    amount = if setback is :wrong_amount { "1oo" } else { "100" }
+    cause = if setback is :wrong_cause { "Rof" } else { "Roof" }
+    expect seat.press("{clear}{amount}\t{clear}{cause}\r{back_tab}").text().contains("Can't save")
+    seat.app.desk.refresh(seat.app.desk.now + 1)
+  }
+
+  Fs.free_bytes = 1 << 20
+  _ = seat.press("{clear}100\t{clear}Roof\r")
+  expect list_is(["20:00:07,Ann,100,Roof"])
+}
+
+test "a pledge's time isn't taken until it has an amount and a cause" {
+  var seat = Seat.new([])
+  _ = seat.press("aAnn\r100\r")
+  seat.app.desk.refresh(at("20:05"))
+  _ = seat.press("r\r")
+  expect list_is(["20:05,Ann,100,Roof"])
 }
