@@ -43,6 +43,7 @@
 ## Other rules
 - Gifts are counted in order of time, and in the list's order if their times are the same. A
   correction keeps its row and, unless that's what is corrected, its time.
+- A new pledge's time is that of the first try to save it. If that's refused, the form shows the time.
 - An offer goes by a pledge's time, and not by when either was entered. It covers a gift at exactly
   `from`, but not one at exactly `until`.
 - A pledge that's dated after the clock waits until then, and the heading counts it as dated later.

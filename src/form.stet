@@ -66,6 +66,8 @@ fn Form.submit(edit self, edit desk: Desk) -> Outcome {
     return :editing
   }
 
+  // Another try keeps this time, or the pledge could miss an offer that it was in time for.
+  @typed.time = @entry.cells.time
   desk.enter(edit @entry) catch e {
     @refusal = e.message
     return :editing
