@@ -44,3 +44,12 @@ test "a row with a mistake counts nowhere, and says why" {
   night = night_of([doubling()], [line, "19:01,Bo,5,Roof"])
   expect night.pledges[0].standing == :faulty(reason) and night.raised() == 10
 }
+
+test "a name that was pasted with another kind of space is the same donor" {
+  space = each("\u{a0}", "\u{3000}", "\u{202f}", " \u{a0}")
+  night = night_of(
+    [sponsor("Lee", [`"bonus": 9, "at_donor": 2`])],
+    ["19:00,Ann Chen,1,Roof", "19:00,Ann{space}Chen,1,Roof"],
+  )
+  expect night.donor_count == 1 and night.raised() == 2
+}
