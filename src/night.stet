@@ -207,6 +207,6 @@ pub fn read_gift(cells: Cells, plan: Appeal) -> Gift? {
 }
 
 fn donor_key(name: Str) -> Text? {
-  key = unicode.name_key(name.words().list().join(" "))
+  key = unicode.name_key(unicode.words(name).join(" "))
   if key is "" | "anon" | "anonymous" { none } else { key }
 }
