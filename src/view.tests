@@ -197,3 +197,8 @@ test "a pledge's time isn't taken until it has an amount and a cause" {
   _ = seat.press("r\r")
   expect list_is(["20:05,Ann,100,Roof"])
 }
+
+test "an amount of 0 withdraws a row that has no cause" {
+  var seat = Seat.new(["19:00,Ann,500,"])
+  expect selected_words(seat.press("p\r\t{clear}0\r")) == "2 19:00 Ann 0 withdrawn"
+}
