@@ -202,3 +202,10 @@ test "an amount of 0 withdraws a row that has no cause" {
   var seat = Seat.new(["19:00,Ann,500,"])
   expect selected_words(seat.press("p\r\t{clear}0\r")) == "2 19:00 Ann 0 withdrawn"
 }
+
+test "an amount of 0 withdraws any row, whatever is wrong with it" {
+  cells: [Str] = [each("19:00", "", "Total"), "Ann", each("5", "x", ""), each("Roof", "Rof", "")]
+  var seat = Seat.new([cells.join(",") + each("", ",extra")])
+  _ = seat.press("p\r\t{clear}0\r")
+  expect seat.app.form is none and seat.app.desk.night.pledges[0].standing == :withdrawn
+}
