@@ -3,6 +3,7 @@ import unicode
 import extra/term_ui as ui
 import ./appeal { Appeal }
 import ./desk { Desk }
+import ./money { parse_dollars }
 import ./pledge_list { Cells, Entry, Row }
 
 pub type Form { typed: Cells = Cells {}, entry: Entry = Entry {}, refusal: Text? = none }
@@ -61,7 +62,8 @@ fn field(name: Str, edit value: Text, hint: Str) -> Bool {
 // Saves the pledge, or moves on to a field that it still needs.
 fn Form.submit(edit self, edit desk: Desk) -> Outcome {
   @entry.cells = @completed(desk)
-  if @entry.cells.amount.is_empty() or @entry.cells.cause.is_empty() {
+  is_withdrawal = @entry.original is not none and parse_dollars(@entry.cells.amount) == 0
+  if @entry.cells.amount.is_empty() or (@entry.cells.cause.is_empty() and not is_withdrawal) {
     ui.focus(if @entry.cells.amount.is_empty() { "Amount" } else { "Cause" })
     return :editing
   }
