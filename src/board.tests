@@ -1,5 +1,7 @@
+import ./appeal { Cause }
 import ./gift { Gift }
 import ./model { Cents, Second, SmallRow, SmallSponsor }
+import ./pledge_list
 import ./samples { at, night_of, sponsor }
 
 fn drawn(night: Night, size: (Int, Int) = (80, 22), elapsed: Duration = 0s) -> Text {
@@ -166,4 +168,28 @@ test "only a bonus is celebrated, and only for what it paid" {
   bank = sponsor("Bank", [`"percent": 100, "cap": 99`, `"bonus": 25, "at_donor": 1`], "30")
   expect drawn(night_of([bank], ["20:00,Ann,10,Roof"])).contains("★ BONUS WON: $20 from Bank ★")
   expect not drawn(night_of([bank], ["20:00,Ann,30,Roof"])).contains("BONUS")
+}
+
+// What the board shows in its first few turns, in the room that it has on a screen of 80 by 24.
+fn in_all_turns(night: Night, ask: Amount) -> Text {
+  List
+    .filled_by(3, turn => {
+      var session = ui.Session.new((78, 22))
+      session.advance(turn_time * turn)
+      session
+        .render((edit provider) => with ui.View = edit provider { show(night, at("20:00"), ask) })
+        .text()
+    })
+    .join("\n")
+}
+
+fn three_causes(goal: Amount, offer: Str, lines: [Str]) -> Night {
+  var plan = Appeal.parse(samples.appeal_text([sponsor("Bank", [offer])]))
+  plan.causes = ["Roof", "Youth", "Pantry"].map(name => Cause { name, goal })
+  Night.new(plan, pledge_list.rows(samples.list_text(lines)), at("20:00"))
+}
+
+test "the largest ask, and an offer's last minutes, are shown in full" {
+  night = three_causes(30_000, `"percent": 100, "cap": 2830.50, "until": "20:09:59"`, [])
+  expect in_all_turns(night, 10_000).contains(each("$10,000 → $12,830.50", "9:59"))
 }
