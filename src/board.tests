@@ -193,3 +193,23 @@ test "the largest ask, and an offer's last minutes, are shown in full" {
   night = three_causes(30_000, `"percent": 100, "cap": 2830.50, "until": "20:09:59"`, [])
   expect in_all_turns(night, 10_000).contains(each("$10,000 → $12,830.50", "9:59"))
 }
+
+test "no figure is cut short or runs into the next, whatever the amounts" (
+  goal: Amount,
+  given: Amount,
+  ask: Amount,
+  cap: Amount,
+  least: Amount,
+) {
+  terms = `"percent": 133, "cause": "Youth", "until": "21:00", `
+    + "\"cap\": {cap}, \"per_gift\": {cap}, \"min_gift\": {least}"
+  night = three_causes(goal, terms, ["19:00,Ann,{given},Youth"])
+  screens = in_all_turns(night, ask)
+  words = screens.words().list()
+  expect not screens.contains("…")
+  expect words.has(dollars(goal)) and words.has("0%") and words.has("{dollars(least)}+")
+  expect words.all(word => word.count("$") + word.count("%") <= 1)
+  for cause in 0..3 {
+    expect screens.contains("{dollars(ask)} → {dollars(night.preview(ask, cause, at("20:00")))}")
+  }
+}
