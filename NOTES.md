@@ -71,5 +71,6 @@
 - A program that opens the list while it's being replaced has a tenth of a second to add its line,
   which is then moved to the new list.
 - Times have no zone, so an hour that's repeated when the clocks go back is the same hour twice.
-- Causes and live offers that don't fit on the board take turns of 8 seconds. Offers that are over
-  are shown there only if there's room. A bonus is celebrated for 20 seconds after the winning gift.
+- Causes and live offers that don't fit on the board with their figures whole take turns of 8
+  seconds. Offers that are over are shown there only if there's room. A bonus is celebrated for 20
+  seconds after the winning gift's time.

@@ -11,7 +11,8 @@ import ./thermometer { cause_color, gold, matched_fill }
 import ./wall_time { WallTime }
 
 const bold = Style { bold: true }
-const cause_columns = 16
+const min_cause_columns = 16
+const min_offer_rows = 4
 const roomy_rows = 32
 const turn_time = 8s
 const celebration_seconds = 20
@@ -63,34 +64,48 @@ fn grand_total(night: Night, big_columns: Size) {
   ui.styled_text(runs, align: :center)
 }
 
+// The lines under a thermometer. `next` is what the next gift would become.
+data Figures { total: Text, progress: Text, next: Text, is_matched: Bool }
+
+fn Figures.of(night: Night, cause: Size, now: WallTime, ask: Amount) -> Figures {
+  (total, goal) = (night.tally.funds[cause].total(), night.appeal.causes[cause].goal)
+  becomes = night.preview(ask, cause, now)
+  Figures {
+    total: dollars(total),
+    progress: "{total.units * 100 / goal.units}% of {dollars(goal)}",
+    next: "{dollars(ask)} → {dollars(becomes)}",
+    is_matched: becomes > ask,
+  }
+}
+
+// The room that they need, with a space before the next cause's.
+fn Figures.columns(self) -> Int {
+  1 + max(@total.char_count(), max(@progress.char_count(), @next.char_count()))
+}
+
 fn thermometers(night: Night, now: WallTime, ask: Amount) {
+  figures = List.filled_by(night.appeal.causes.size, cause => Figures.of(night, cause, now, ask))
+  var width = min_cause_columns
+  for lines in figures { width = max(width, lines.columns()) }
+
   ui.with_size((columns, _) => ui.row(height: :fill, () => {
-    (first, end) = in_turn(night.appeal.causes.size, columns / cause_columns)
+    (first, end) = in_turn(figures.size, columns / width)
     for index in first..end {
-      ui.column(width: :fill, () => {
-        cause_column(night, index)
-        next_gift(ask, night.preview(ask, index, now))
-      })
+      ui.column(width: :fill, () => cause_column(night, index, figures[index]))
     }
   }))
 }
 
-fn cause_column(night: Night, index: Size) {
+fn cause_column(night: Night, index: Size, figures: Figures) {
   cause = night.appeal.causes[index]
   fund = night.tally.funds[index]
   color = cause_color(index)
   ui.canvas((edit frame) => thermometer.draw(edit frame, fund, cause.goal, color))
   ui.label(cause.name, style: Style { color, bold: true }, align: :center)
-  ui.label(dollars(fund.total()), style: bold, align: :center)
-  ui.label(
-    "{fund.total().units * 100 / cause.goal.units}% of {dollars(cause.goal)}",
-    align: :center,
-  )
-}
-
-fn next_gift(ask: Amount, becomes: Money) {
-  style = if becomes > ask { Style { ..gold, bold: true } } else { Style { dim: true } }
-  ui.label("{dollars(ask)} → {dollars(becomes)}", style: style, align: :center)
+  ui.label(figures.total, style: bold, align: :center)
+  ui.label(figures.progress, align: :center)
+  style = if figures.is_matched { Style { ..gold, bold: true } } else { Style { dim: true } }
+  ui.label(figures.next, style: style, align: :center)
 }
 
 data Listed { sponsor: Size, offer: Size, is_over: Bool }
@@ -108,8 +123,15 @@ fn offers(night: Night, now: WallTime) {
   listed.sort_by(item => item.is_over)
   live = listed.count(item => not item.is_over)
 
-  ui.with_size(width: :percent(38), (_, rows) => {
-    room = (rows + 1) / (offers_view.brief_rows + 1)
+  ui.with_size(width: :percent(38), (columns, rows) => {
+    var height = min_offer_rows
+    for item in listed {
+      account = night.tally.accounts[item.sponsor]
+      needed = offers_view.brief_rows(account, item.offer, night.appeal, now, max(columns - 2, 1))
+      height = max(height, needed)
+    }
+
+    room = (rows + 1) / (height + 1)
     (first, end) = in_turn(max(live, min(listed.size, room)), room)
     ui.column(gap: 1, padding: (1, 0), () => {
       for item in listed[first..end] {

@@ -1,6 +1,6 @@
 // The offers: in brief beside the thermometers, and in full on the treasurer's page.
 import extra/term_ui as ui
-import extra/tui { Style }
+import extra/tui { Run, Style }
 import ./account { Account, Status }
 import ./appeal { Appeal }
 import ./chance { is_out_of_reach }
@@ -16,33 +16,37 @@ table status_style(status: Status) -> Style {
   :used_up or :expired => Style { dim: true }
 }
 
-fn status_label(sponsor: Account, index: Size, plan: Appeal, now: WallTime) {
+fn status_of(sponsor: Account, index: Size, plan: Appeal, now: WallTime) -> (Text, Style) {
   if is_out_of_reach(sponsor, index, plan.causes.size, now) {
-    ui.label("Out of reach", style: Style { dim: true })
-    return
+    return ("Out of reach", Style { dim: true })
   }
 
   progress = sponsor.offers[index]
-  ui.label(
-    wording.status(sponsor, progress, plan, now),
-    style: status_style(sponsor.status(progress, now)),
-  )
+  (wording.status(sponsor, progress, plan, now), status_style(sponsor.status(progress, now)))
 }
-
-// The most rows that `brief` takes.
-pub const brief_rows = 4
 
 pub fn brief(sponsor: Account, index: Size, plan: Appeal, now: WallTime) {
   progress = sponsor.offers[index]
   is_over = sponsor.status(progress, now) is :used_up | :expired
+  (status, style) = status_of(sponsor, index, plan, now)
   ui.column(style: Style { dim: is_over }, () => {
     ui.label(sponsor.name, style: Style { bold: true })
-    ui.column(
-      height: :at_most(brief_rows - 2),
-      () => ui.text(wording.headline(progress.offer, plan)),
-    )
-    status_label(sponsor, index, plan, now)
+    ui.text(wording.headline(progress.offer, plan))
+    ui.text(status, style: style)
   })
+}
+
+// The rows that `brief` takes, in this many columns.
+pub fn brief_rows(
+  sponsor: Account,
+  index: Size,
+  plan: Appeal,
+  now: WallTime,
+  columns: Size,
+) -> Int {
+  headline = wording.headline(sponsor.offers[index].offer, plan)
+  (status, _) = status_of(sponsor, index, plan, now)
+  1 + tui.wrap([Run { text: "{headline}\n{status}" }], columns).size
 }
 
 pub fn page(current: Night, now: WallTime) {
@@ -59,7 +63,8 @@ fn statement(sponsor: Account, plan: Appeal, now: WallTime) {
   for index, progress in sponsor.offers {
     ui.row(gap: 2, padding: (2, 0), () => {
       ui.text(wording.full_terms(progress.offer, plan), width: :fill)
-      status_label(sponsor, index, plan, now)
+      (status, style) = status_of(sponsor, index, plan, now)
+      ui.label(status, style: style)
     })
   }
 }
