@@ -54,10 +54,11 @@ fn replace_list(path: Path, entry: Entry, deadline: MonotonicTime, edit attempt:
     error
   }
 
+  // An update that reports a failure may still have replaced the list. Look before unlocking, since
+  // another volunteer who replaces it will carry the same lines over.
+  is_replaced = not (io.stat(path) is some(current) and current.is_same_file(previous.stat()))
   _ = take lock
-
-  // An update that reports a failure may still have replaced the list.
-  if copied is some(text) { carry_over(previous, text, path) }
+  if is_replaced and copied is some(text) { carry_over(previous, text, path) }
   if failure is some(error) { fail error }
 }
 
@@ -72,7 +73,6 @@ fn wait_until_closed(path: Path, deadline: MonotonicTime) {
 
 // A program that was waiting for the lock adds its lines to the old file, so they're moved over.
 fn carry_over(previous: io.File, copied: Str, path: Path) {
-  if io.stat(path) is some(current) and current.is_same_file(previous.stat()) { return }
   _ = tasks.sleep(time_for_late_lines)
   previous.lock(wait: time_to_wait, shared: true) catch io.Error { reason: :unsupported, .. } {}
   contents = previous.read_all()
