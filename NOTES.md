@@ -16,6 +16,16 @@
   only for the user's own file, not reached through a link. Otherwise a correction goes ahead, and
   that program's later lines are lost. Adding corrections as new rows would close this gap, but the
   amounts in a spreadsheet would no longer add up.
+- **May a pledge that's entered late undo the host's promise?** It can. One that's timed before a
+  match ended still draws that match, and may spend the sponsor's cap, so a bonus that the line said
+  "will win" pays nothing. Setting the bonus aside would prevent that too.
+- **Is a bonus out of reach if it could be won once a match has ended?** It's shown that way until
+  then, even if that's seconds away. The line could say "From 21:00" instead.
+- **Should `1,000` without quotes be guessed at?** If a column such as `table` comes after the amount,
+  and the row leaves it empty, that's a sound pledge of $1 from table 000, and nothing warns of it.
+  Marking such rows would also mark a real $5 from table 100.
+- **Can the night span the hour when the clocks go back?** Times have no zone, so that hour's pledges
+  drop out of the totals, as dated later, until the clock reaches them again.
 - **Is a cap for one offer, or for a sponsor's whole night?** Both are kept. Every offer has a cap,
   and a sponsor may have another over all of theirs. That one is spent first come, first served, so
   it can cut a bonus short.
@@ -70,7 +80,6 @@
   it fails, the pledge stays in the form. A list that can be replaced but not locked is still saved.
 - A program that opens the list while it's being replaced has a tenth of a second to add its line,
   which is then moved to the new list.
-- Times have no zone, so an hour that's repeated when the clocks go back is the same hour twice.
 - Causes and live offers that don't fit on the board with their figures whole take turns of 8
   seconds. Offers that are over are shown there only if there's room. A bonus is celebrated for 20
   seconds after the winning gift's time.

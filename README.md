@@ -56,6 +56,9 @@ time,donor,amount,cause
 19:06:30,Anonymous,"$1,000.50",Youth Club
 ```
 
+An amount with a comma needs its quotes. Keep the cause after the amount, so that a row without them
+is marked to fix.
+
 Several volunteers can each run the program on the same list, on one computer. Other programs can
 add lines to it. For each line, they should open the list, lock it with `flock`, write and close it
 at once. While one keeps it open, pledges can be added but not corrected. Don't keep it open in a
@@ -82,8 +85,10 @@ are handed to the screen. `src/promise.stet` defines what sponsors owe. For any 
 - If a new donor's pledge is the next one, at the same second, its cause rises by just what the board
   previewed.
 - Once the gifts that the host asks for have come, the bonus has paid at least the part that was
-  reckoned to be assured, whatever else was given meanwhile. That part may be nothing. It's only
-  tested that the line says "will win" when it's the whole prize, and "up to" when it's some.
+  reckoned to be assured, whatever else was given meanwhile. That doesn't cover a pledge that's
+  entered with an earlier time, a correction or a change to the offers. The assured part may be
+  nothing. It's only tested that the line says "will win" when it's the whole prize, and "up to"
+  when it's some.
 - The level that's worked out for a thermometer reaches the top only at the goal.
 
 ## What's only tested
@@ -92,8 +97,10 @@ are handed to the screen. `src/promise.stet` defines what sponsors owe. For any 
   that NOTES.md lists is played out on generated nights, and those that the line allows have to win
   more than $0. Which bonus is nearest is tested on examples.
 - Which of a sponsor's offers is cut short when their cap runs out.
+- That a row with a mistake is marked to fix. It's proved only that it isn't counted.
 - That the board puts each figure and thermometer under the right cause. Its totals, previews and
-  latest gifts are compared with a separate model on generated lists.
+  latest gifts are compared with a separate model on generated lists, and generated amounts have to
+  fit at 80 by 24.
 - That a correction changes just its own row. Generated mistakes are corrected on a simulated disk.
 - That no pledge is lost or doubled when volunteers save at once, other programs add to the list or
   keep it open, a save fails and is tried again, or the program crashes. NOTES.md has the exceptions.
