@@ -171,8 +171,11 @@ test "a pledge whose cause is mended in the form keeps the match that it was in 
 
 type Setback = wrong_amount | wrong_cause | full_disk | locked_list
 
+// A locked list is tried hundreds of times in its 5 seconds, so long runs are slow.
+type Setbacks = List<Setback> where it.size <= 4
+
 test "a pledge is listed as it would have been at the first try, whatever held it up" (
-  setbacks: List<Setback>,
+  setbacks: Setbacks,
 ) {
   var seat = at_the_last_second()
   _ = seat.press("aAnn\r")
