@@ -12,7 +12,7 @@
 - **Will another program, such as a card reader, keep the list open all night?** A save replaces the
   file, so that a crash can't damage it, and such a program would go on writing to the old one. So
   while the list is open, corrections are refused, and a new pledge is added in place, where a
-  failing disk or a power cut can leave part of its line. Only Linux can tell that it's open, and
+  failing disk or a power cut can damage its own line. Only Linux can tell that it's open, and
   only for the user's own file, not reached through a link. Otherwise a correction goes ahead, and
   that program's later lines are lost. Adding corrections as new rows would close this gap, but the
   amounts in a spreadsheet would no longer add up.

@@ -288,7 +288,10 @@ test "in a list that's kept open, a failed save leaves at most a part of its own
   if is_saved { Disk.restart(Sim.below(9)) }
   (text, whole) =
     (io.read_text("pledges.csv"), list_text(["19:00,Ann,50,Roof", "19:30,Bo,10,Roof"]))
-  expect text.starts_with(list_text(["19:00,Ann,50,Roof"])) and whole.starts_with(text)
+  expect text.starts_with(list_text(["19:00,Ann,50,Roof"])) and text.size <= whole.size
+
+  // If a failed sync can't be undone, the disk may give zeros for the bytes that it lost.
+  expect whole.starts_with(text.trim_chars("\x00"))
   if is_saved { expect text == whole }
 }
 
