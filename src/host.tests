@@ -140,3 +140,31 @@ test "a bonus for any of the causes can be named" {
   expect line(Night.new(plan, [], WallTime(0)), WallTime(0))
     == "1 new donor to {model.cause_names[cause]} will win $1 from Bank."
 }
+
+// The host's line at 20:30, after Ann's $100, and the night once two more cards have come in.
+fn with_late_cards(first_offer: Str, cap: Str) -> (Text, Night) {
+  offers = [first_offer + `, "until": "20:00"`, `"bonus": 500, "at_donor": 3`]
+  bank = [samples.sponsor("Bank", offers, cap)]
+  cards = ["19:00,Ann,100,Roof", "19:55,Bo,900,Roof", "20:30,Cy,20,Roof"]
+  (line(night_of(bank, cards[..1], "20:30"), at("20:30")), night_of(bank, cards, "20:30"))
+}
+
+test "the line allows for a late card that draws on a match that has ended" {
+  (cap, words, bonus, bill) = each(
+    ("1000", "could win $500 from Bank, if their cap lasts", "$0", "$1,000"),
+    ("1200", "will win up to $500 from Bank", "$200", "$1,200"),
+    ("1500", "will win $500 from Bank", "$500", "$1,500"),
+    ("null", "will win $500 from Bank", "$500", "$1,500"),
+  )
+  (said, after) = with_late_cards(doubling, cap)
+  bank = after.tally.accounts[0]
+  expect dollars(bank.offers[1].paid) == bonus and dollars(bank.paid) == bill
+  expect after.raised() == 1_020 + bank.paid
+  expect said == "2 new donors {words}."
+}
+
+test "the line allows for a late card that wins a bonus that has ended" {
+  (said, after) = with_late_cards(at_thousand, "500")
+  expect after.tally.accounts[0].offers.map(progress => progress.paid) == [500, 0]
+  expect said == "2 new donors could win $500 from Bank, if their cap lasts."
+}
