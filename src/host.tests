@@ -1,4 +1,4 @@
-import ./model { SmallOffer, SmallSponsor }
+import ./model { Second, SmallGift, SmallOffer, SmallRow, SmallSponsor }
 import ./samples { at, night_of }
 
 const third_donor = `"bonus": 30, "at_donor": 3`
@@ -167,4 +167,40 @@ test "the line allows for a late card that wins a bonus that has ended" {
   (said, after) = with_late_cards(at_thousand, "500")
   expect after.tally.accounts[0].offers.map(progress => progress.paid) == [500, 0]
   expect said == "2 new donors could win $500 from Bank, if their cap lasts."
+}
+
+// The smallest gifts that do what the chance asks, as soon as it's open.
+fn asked_for(chance: Chance, now: Second) -> List<SmallRow> {
+  cents = chance.scope.min_gift?.units else 1
+  count = match chance.need {
+    :donors(donors) => donors
+    :total(total) => total.units.ceil_div(cents)
+  }
+
+  start = max(Int(chance.scope.from else WallTime(now)), now)
+  List.filled(count, :sound(SmallGift {
+    at: start,
+    donor: none,
+    cents,
+    cause: chance.scope.cause else 0,
+  }))
+}
+
+test "the line's words come true, whatever is entered afterwards and at whatever times" (
+  small: SmallSponsor,
+  earlier: List<SmallRow>,
+  later: List<SmallRow>,
+  second: Second,
+) {
+  (plan, now) = (model.appeal_of([small]), WallTime(second))
+  before = Night.new(plan, model.rows_of(earlier), now)
+  chance = nearest(before, now) else return
+  after = Night.new(plan, model.rows_of(earlier + later + asked_for(chance, second)), WallTime(5))
+  said = line(before, now)
+  for index, progress in after.tally.accounts[0].offers {
+    if Chance.of(before.tally.accounts[0], index, 3, now) != chance { continue }
+    expect progress.is_won()
+    if said.contains("will win {dollars(chance.prize)}") { expect progress.paid >= chance.prize }
+    if said.contains("will win up to") { expect progress.paid > 0 }
+  }
 }
