@@ -16,9 +16,6 @@
   only for the user's own file, not reached through a link. Otherwise a correction goes ahead, and
   that program's later lines are lost. Adding corrections as new rows would close this gap, but the
   amounts in a spreadsheet would no longer add up.
-- **May a pledge that's entered late undo the host's promise?** It can. One that's timed before a
-  match ended still draws that match, and may spend the sponsor's cap, so a bonus that the line said
-  "will win" pays nothing. Setting the bonus aside would prevent that too.
 - **Is a bonus out of reach if it could be won once a match has ended?** It's shown that way until
   then, even if that's seconds away. The line could say "From 21:00" instead.
 - **Should `1,000` without quotes be guessed at?** If a column such as `table` comes after the amount,
@@ -47,7 +44,9 @@
 3. Matching money is never itself matched.
 4. Correcting a pledge gives the same totals, to the cent, as entering it correctly at first.
 5. A gift gets everything that it was promised, from every offer that covers it.
-6. What the screen says would win a bonus does win it.
+6. What the screen says would win a bonus does win it. When the host says "will win", those gifts
+   win all of the prize, and with "up to" they win something, whatever other pledges are entered
+   afterwards and whatever times those carry.
 7. No pledge is lost or entered twice, even when several volunteers type at once.
 
 ## Other rules
@@ -60,8 +59,10 @@
 - A match is rounded down to the cent on each gift. The gift that reaches a cap gets what's left.
 - Within one gift, a sponsor's offers draw on the sponsor's cap in the order that they're listed.
 - The host's line names the prize that's left once the winning gifts have drawn on the sponsor's
-  other offers. It says "up to" if larger or other gifts could leave less, and "could win …, if their
-  cap lasts" if they could leave nothing.
+  other offers.
+- The line says "will win" only if the sponsor's cap would leave that whole prize after every other
+  offer of theirs had paid in full, even one that has ended. It says "will win up to" if that would
+  leave part of it, and "could win …, if their cap lasts" if it would leave nothing.
 - To find that prize, each cause is tried with gifts of $1 or the bonus's minimum, and for a total,
   with one gift too. If some of those ways win nothing, the line names the cause or the size that
   wins. If they all do, the bonus isn't named, and is shown as "Out of reach".

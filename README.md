@@ -84,11 +84,11 @@ are handed to the screen. `src/promise.stet` defines what sponsors owe. For any 
   the time of the last refresh. Writing the correction to the file is only tested.
 - If a new donor's pledge is the next one, at the same second, its cause rises by just what the board
   previewed.
-- Once the gifts that the host asks for have come, the bonus has paid at least the part that was
-  reckoned to be assured, whatever else was given meanwhile. That doesn't cover a pledge that's
-  entered with an earlier time, a correction or a change to the offers. The assured part may be
-  nothing. It's only tested that the line says "will win" when it's the whole prize, and "up to"
-  when it's some.
+- Once the gifts that the host asks for have come, the bonus has paid at least its assured part,
+  whatever other pledges are entered afterwards and whatever times those carry. That part is what
+  the sponsor's cap would leave if all their other offers paid in full, so it may be nothing. A
+  correction or a change to the offers can still alter what's needed. It's only tested that the line
+  says "will win" when that part is the whole prize, and "up to" when it's some.
 - The level that's worked out for a thermometer reaches the top only at the goal.
 
 ## What's only tested

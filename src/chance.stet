@@ -16,7 +16,8 @@ const small_gift: Amount = 1
 pub type Manner = any_gifts | one_gift | small_gifts
 
 // A bonus that can still be won, by `need` more in gifts that are in `scope`. The best way of
-// giving those wins `prize`. Whatever else is given meanwhile, they win at least `assured`.
+// giving those wins `prize`. Whatever other pledges are entered, at any times, they win at least
+// `assured`.
 pub data Chance {
   sponsor: Text,
   scope: Scope,
@@ -48,7 +49,7 @@ pub fn Chance.of(sponsor: Account, index: Size, cause_count: Size, now: WallTime
     need,
     manner: :any_gifts,
     prize: best.prize,
-    assured: assured_of(sponsor, progress, now),
+    assured: assured_of(sponsor, progress),
   }
 
   // Rule out the ways that would win nothing.
@@ -72,7 +73,7 @@ spec fn Chance.describes(self, sponsor: Account, index: Int, now: WallTime) -> B
     and not progress.is_won()
     and not scope.has_expired(now)
     and @scope == Scope { ..scope, cause: scope.cause else @scope.cause }
-    and @assured.units == assured_cents(sponsor, progress, now)
+    and @assured.units == assured_cents(sponsor, progress)
     and match (progress.offer.reward, @need) {
       (:bonus(:donors(count)), :donors(more)) => progress.donors.count + more == count
       (:bonus(:total(total)), :total(more)) => progress.given.units + more.units == total.units
@@ -80,15 +81,11 @@ spec fn Chance.describes(self, sponsor: Account, index: Int, now: WallTime) -> B
     }
 }
 
-spec fn assured_cents(sponsor: Account, progress: Progress, now: WallTime) -> Int {
-  cap = sponsor.cap else return progress.unspent().units
-  most = sponsor.offers.sum(other => most_cents(other, now))
-  max(progress.unspent().units - max(most - cap.units, 0), 0)
-}
-
-// The most that an offer can have paid by the end of the night.
-spec fn most_cents(progress: Progress, now: WallTime) -> Int {
-  if progress.offer.scope.has_expired(now) { progress.paid.units } else { progress.offer.cap.units }
+spec fn assured_cents(sponsor: Account, progress: Progress) -> Int {
+  whole = progress.offer.cap.units
+  cap = sponsor.cap else return whole
+  others = sponsor.offers.sum(other => other.offer.cap.units) - whole
+  min(max(cap.units - others, 0), whole)
 }
 
 // Whether the offer is a bonus that hasn't ended, but that no way of giving would win at present.
@@ -107,19 +104,14 @@ fn need_of(progress: Progress) -> Milestone? {
   }
 }
 
-// What the sponsor's cap would leave for this offer, if all their others paid in full first.
-fn assured_of(sponsor: Account, progress: Progress, now: WallTime) -> Money {
-  claim result.units == assured_cents(sponsor, progress, now)
+// What the sponsor's cap would leave for this offer, if all their others paid in full first. That
+// includes those that have ended, since a card that's entered late can still draw on them.
+fn assured_of(sponsor: Account, progress: Progress) -> Money {
+  claim result.units == assured_cents(sponsor, progress)
 
-  cap = sponsor.cap else return progress.unspent()
-  demands = sponsor.offers.sum(other => if other.offer.scope.has_expired(now) {
-    Money(0)
-  } else {
-    other.unspent()
-  })
-
-  shortfall = max(sponsor.paid + demands - cap, 0)
-  max(progress.unspent() - shortfall, 0)
+  cap = sponsor.cap else return progress.offer.cap
+  shortfall = max(sponsor.offers.sum(other => other.offer.cap) - cap, 0)
+  max(progress.offer.cap - shortfall, 0)
 }
 
 // Tries each cause that the bonus covers, with gifts that come as soon as it's open.

@@ -97,9 +97,9 @@ test "the line says which gifts would win, if others would win nothing" {
     == "$600 more in {gifts} could win $200 from Bank, if their cap lasts."
 }
 
-test "a match that has expired leaves the bonus whole" {
+test "a match that has expired leaves the prize whole, though not assured" {
   expect bank_line([doubling + `, "until": "20:00"`, at_thousand])
-    == "$600 more in gifts will win $500 from Bank."
+    == "$600 more in gifts could win $500 from Bank, if their cap lasts."
 }
 
 test "the largest milestone doesn't overflow" {
