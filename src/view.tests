@@ -212,3 +212,29 @@ test "an amount of 0 withdraws any row, whatever is wrong with it" {
   _ = seat.press("p\r\t{clear}0\r")
   expect seat.app.form is none and seat.app.desk.night.pledges[0].standing == :withdrawn
 }
+
+const with_tables = "time,donor,cause,amount,table\n"
+
+// A night with no sponsors, on a list in any layout.
+fn Seat.with_list(text: Str) -> Seat {
+  var seat = Seat.new([])
+  io.save("appeal.json", appeal_text([]))
+  io.save("pledges.csv", text)
+  seat.app.desk.refresh(at("20:00:07"))
+  seat
+}
+
+test "an amount that a comma split before a blank cell is marked, until it's corrected" {
+  var seat = Seat.with_list("{with_tables}19:05,Ann,Roof,{each("2,500", "1,000.50")},\n")
+  before = seat.press("").text()
+  expect before.contains("$0 raised") and before.contains("1 pledge to fix")
+
+  after = seat.press("p\r\t{clear}2500\rb").text()
+  expect after.contains("$2,500 raised") and not after.contains("to fix")
+}
+
+test "a table's number isn't taken for part of an amount" {
+  var seat = Seat.with_list("{with_tables}19:05,Bo,Roof,5,100\n19:06,Cy,Roof,20,7,\n")
+  board = seat.press("").text()
+  expect board.contains("$25 raised") and not board.contains("to fix")
+}
