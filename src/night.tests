@@ -1,4 +1,6 @@
-import ./samples { night_of, sponsor }
+import ./money { dollars }
+import ./pledge_list { Entry }
+import ./samples { appeal_text, at, night_of, sponsor }
 import ./tally { Fund }
 
 fn doubling() -> Text { sponsor("Bank", [`"percent": 100, "cap": 100`]) }
@@ -52,4 +54,37 @@ test "a name that was pasted with another kind of space is the same donor" {
     ["19:00,Ann Chen,1,Roof", "19:00,Ann{space}Chen,1,Roof"],
   )
   expect night.donor_count == 1 and night.raised() == 2
+}
+
+fn night_from(list: Str) -> Night {
+  Night.new(Appeal.parse(appeal_text([])), pledge_list.rows(list), at("20:00"))
+}
+
+test "an amount without quotes counts in full or is marked to fix, in any order of columns" (
+  amount: Amount,
+  places: [u8; 5],
+) {
+  cells = Cells {
+    time: "19:05",
+    donor: each("Ann", "", "007"),
+    amount: dollars(amount),
+    cause: "Roof",
+  }
+
+  headings = ["time", "donor", "cause", "amount", "table"]
+  typed = [cells.time, cells.donor, cells.cause, cells.amount, each("", "7", "100")]
+  order = [0, 1, 2, 3, 4].sorted_by(column => places[column])
+  list = order.map(column => headings[column]).join(",")
+    + "\n"
+    + order.map(column => typed[column]).join(",")
+
+  night = night_from(list)
+  if amount < 1_000 {
+    expect night.raised() == amount
+  } else {
+    expect night.pledges[0].standing is :faulty(_) and night.raised() == 0
+  }
+
+  (corrected, _) = pledge_list.with_entry(list, Entry { cells, original: night.pledges[0].row })
+  expect night_from(corrected).raised() == amount
 }
