@@ -18,9 +18,6 @@
   amounts in a spreadsheet would no longer add up.
 - **Is a bonus out of reach if it could be won once a match has ended?** It's shown that way until
   then, even if that's seconds away. The line could say "From 21:00" instead.
-- **Should `1,000` without quotes be guessed at?** If a column such as `table` comes after the amount,
-  and the row leaves it empty, that's a sound pledge of $1 from table 000, and nothing warns of it.
-  Marking such rows would also mark a real $5 from table 100.
 - **Can the night span the hour when the clocks go back?** Times have no zone, so that hour's pledges
   drop out of the totals, as dated later, until the clock reaches them again.
 - **Is a cap for one offer, or for a sponsor's whole night?** Both are kept. Every offer has a cap,
@@ -70,12 +67,18 @@
 - A row with a mistake counts nowhere until it's fixed, and every page says how many there are.
 - An amount is under $1,000,000,000, and a percentage is a whole number from 1 to 1,000,000. A comma
   in an amount has to mark thousands, and an hour needs two digits.
+- A row is marked to fix if it has more cells than the headings, even blank ones, and the cell after
+  its amount is exactly three digits, with or without cents (`500`, `500.5` or `500.50`). The form
+  shows both cells. Other rows with blank extra cells count, and a row with no more cells than the
+  headings is taken as written.
 - The list may have other columns, which are kept, and its columns may be in any order.
 - A list can't be read if a quote isn't closed, or if two stray ones, such as ditto marks, join lines
   that look like pledges. Other cells may have several lines.
 - A file that can't be read stops the program from starting, with exit code 1. Later on, its last
   good contents stay in force under a warning, and no pledge is saved into a list that can't be read.
-- Correcting a row that has more cells than the first erases the extra ones, which the form shows.
+- Correcting a row that has more cells than the first removes the extra ones, and the form shows any
+  that aren't blank. Other columns stay as they are, even one that holds the 500 of `2,500`. So saving
+  such a row unchanged confirms its amount as written.
 - A correction is refused if someone else has changed or moved that row since it was opened.
 - A save waits 5 seconds for other volunteers' saves, and for programs that have locked the list. If
   it fails, the pledge stays in the form. A list that can be replaced but not locked is still saved.

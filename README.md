@@ -56,8 +56,10 @@ time,donor,amount,cause
 19:06:30,Anonymous,"$1,000.50",Youth Club
 ```
 
-An amount with a comma needs its quotes. Keep the cause after the amount, so that a row without them
-is marked to fix.
+An amount with a comma needs its quotes. Without them, the row has more cells than the headings, and
+is marked to fix. But a row that leaves off its last cells may have no more than the headings, and
+is then taken as written. Under `time,donor,cause,amount,table`, the row `19:05,Ann,Roof,2,500` is
+$2 from table 500. Keep the cause right after the amount, so that even such a row is marked.
 
 Several volunteers can each run the program on the same list, on one computer. Other programs can
 add lines to it. For each line, they should open the list, lock it with `flock`, write and close it

@@ -83,7 +83,8 @@ spec fn stands_as(standing: Standing, row: Row, plan: Appeal, now: WallTime) -> 
 }
 
 spec fn pledged_in(row: Row, plan: Appeal) -> Gift? {
-  if not row.overflows() and read_gift(row.cells, plan) returns pledged { pledged } else { none }
+  if row.overflows() or row.split_amount is not none { return none }
+  if read_gift(row.cells, plan) returns pledged { pledged } else { none }
 }
 
 pub spec fn Night.rows(self) -> [Row] { @pledges.map(pledge => pledge.row) }
@@ -188,6 +189,7 @@ fn standing_of(row: Row, plan: Appeal, now: WallTime) -> Standing {
   claim stands_as(result, row, plan, now)
 
   if row.overflows() { return :faulty("it has more cells than the first row") }
+  if row.split_amount is some(both) { return :faulty("its amount may be {both}, split in two") }
   pledged = read_gift(row.cells, plan) catch e { return :faulty(e.message) }
   given = pledged else return :withdrawn
   if given.at <= now { :counted(given) } else { :waiting(given) }

@@ -8,8 +8,9 @@ import ./problem { Problem }
 pub data Cells { time: Text = "", donor: Text = "", amount: Text = "", cause: Text = "" }
 
 // `number` is the one that a spreadsheet shows. `extra` has the cells beyond the header's that
-// aren't blank, as when the comma in 1,000 isn't in quotes.
-pub data Row { number: Size, cells: Cells, extra: List<Text> = [] }
+// aren't blank, as when the comma in 1,000 isn't in quotes. If such a comma may have split the
+// amount, `split_amount` has that cell and the next, as in "1,000".
+pub data Row { number: Size, cells: Cells, extra: List<Text> = [], split_amount: Text? = none }
 
 pub fn Row.overflows(self) -> Bool { not @extra.is_empty() }
 
@@ -55,7 +56,16 @@ fn Columns.current_row(self, reader: csv.Reader) -> Row {
   }
 
   extra = row[min(@count, row.size)..].filter(written => not written.is_blank())
-  Row { number: reader.row_number, cells, extra }
+  Row { number: reader.row_number, cells, extra, split_amount: @split_amount(row) }
+}
+
+// A row that fits the header is taken as written, since $5 from table 100 looks like 5,100.
+fn Columns.split_amount(self, row: [Text]) -> Text? {
+  if row.size <= @count { return none }
+  next = cell(row, @amount + 1)
+  (digits, _) = next.cut('.')
+  if digits.size != 3 or digits.to_u64() is none or parse_dollars(next) is none { return none }
+  "{cell(row, @amount)},{next}"
 }
 
 // Two stray quotes, such as ditto marks, make one cell of all the lines between them. A note may
@@ -125,7 +135,8 @@ pub fn with_entry(text: Str, entry: Entry) -> (Text, Row) {
     fail Problem { message: "someone else has changed or moved this pledge, so open it again" }
   }
 
-  strict = repaired(text)
+  var strict = repaired(text)
+  if target is some(number) { strict = without_extra_cells(strict, number) }
   writer = csv.Writer.for_people(',')
   var changed = csv.with_changes(strict, writer, changes(strict, entry.cells, target)) catch _ {
     panic("the list has just been read, and has the row")
@@ -160,8 +171,19 @@ fn changes(text: Str, cells: Cells, target: Size?) -> List<csv.Change> {
     return [:append(row)]
   }
 
-  var edits = placed.map(((column, value)) => csv.Change.set(number, column, value))
+  placed.map(((column, value)) => csv.Change.set(number, column, value))
+}
+
+// Cuts a row down to the header's size. Even blank extra cells could leave it marked to fix.
+fn without_extra_cells(take text: Text, number: Size) -> Text {
+  var reader = csv.reader(text, ',')
+  columns = Columns.read(edit reader)
   while reader.row_number < number and next_row(edit reader) {}
-  for overflow in columns.count..reader.row.size { edits.push(:set(number, overflow, "")) }
-  edits
+  if reader.row.size <= columns.count { return text }
+
+  // A writer for people would put a mark before a cell such as +44, which has to stay as it is.
+  replacement: [csv.Change] = [:insert(number, copy reader.row[..columns.count]), :remove(number)]
+  csv.with_changes(text, csv.Writer.for_programs(','), replacement) catch _ {
+    panic("the row has just been read")
+  }
 }

@@ -18,6 +18,19 @@ test "a row that's too short or too long doesn't spoil the others" {
   expect found.map(row => row.cells) == [Cells { time: "19:00", donor: "Ann" }, ann, ann]
 }
 
+fn split_in(line: Str) -> Text? {
+  rows("time,donor,cause,amount,table\n{line}")[0].split_amount
+}
+
+test "an amount may be split if three digits follow it, in a row that's too long" {
+  next = each("500", "000", "000.50", "500.5")
+  expect split_in("19:00,Ann,Roof,2,{each("", " ")}{next},{each("", " ", ",", "7")}") == "2,{next}"
+  expect split_in("19:00,Ann,Roof,2,{next}") is none
+  expect split_in(
+    "19:00,Ann,Roof,2,{each("", "50", "5000", "5.0", "$50", "-50", "A12", "500.", "500.123", "500.x")},"
+  ) is none
+}
+
 test "a file whose rows can't be told apart is refused" {
   expect rows("") fails Problem { message: "it's empty" }
   expect rows(each("time,donor,cause", "time,donor,amount,amount,cause")) fails Problem {
@@ -44,6 +57,15 @@ test "a row that's too short or too long can be corrected" {
   text = listing(each("19:00,Ann", "19:00,Ann,1,000,Roof\n"))
   expect with_entry(text, Entry { cells: ann, original: rows(text)[0] }).1
     == Row { number: 2, cells: ann }
+}
+
+test "a correction drops even blank extra cells, and keeps the other columns and rows" {
+  (end, note) = (each("\n", "\r\n"), each("+44 20", "'=1", "\"a,\nb\""))
+  above = "time,donor,cause,amount,table,note{end}{end}19:00,Cy,Roof,20,7,,{end}"
+  below = each("", "{end}19:00,Bo,Roof,5,100,,")
+  text = "{above}19:00,Ann,Roof,5,100,{note},{each("", "x,")}{below}"
+  expect with_entry(text, Entry { cells: ann, original: rows(text)[1] })
+    == ("{above}19:00,Ann,Roof,50,100,{note}{below}{end}", Row { number: 4, cells: ann })
 }
 
 test "a correction to a row that has changed is refused" {
@@ -85,6 +107,18 @@ test "a new pledge only adds to the text, however the rest of it was typed" (pie
   (changed, row) = with_entry(text, Entry { cells: ann })
   expect changed.starts_with(text) and changed.ends_with("\n")
   expect row.cells == ann and rows(changed) == before + [row]
+}
+
+test "a correction changes just its row, however the list was typed" (pieces: List<u8>) {
+  typed: [Str] = ["100", "Al", ",", ",,,,", " ", "\"", "\n", "\r", "\r\n"]
+  text = "time,donor,cause,amount,table{each("\n", "\r\n", "\r")}"
+    + pieces.map(piece => typed[piece % typed.size]).join("")
+  before = rows(text) catch _ { return }
+  for index, original in before {
+    (changed, row) = with_entry(text, Entry { cells: ann, original })
+    expect row == Row { number: original.number, cells: ann }
+    expect rows(changed) == before[..index] + [row] + before[index + 1..]
+  }
 }
 
 test "ditto marks don't make one row of two pledges" {

@@ -238,3 +238,11 @@ test "a table's number isn't taken for part of an amount" {
   board = seat.press("").text()
   expect board.contains("$25 raised") and not board.contains("to fix")
 }
+
+test "the form shows both cells of a split amount, and saving it as it is confirms them" {
+  var seat = Seat.with_list("{with_tables}19:05,Bo,Roof,5,100,\n")
+  expect seat.press("p").text().contains("doesn't count: its amount may be 5,100, split in two.")
+  expect seat.press("\r").text().contains("The amount and the next cell read: 5,100")
+  expect seat.press("\rb").text().contains("$5 raised")
+  expect io.read_text("pledges.csv") == "{with_tables}19:05,Bo,Roof,5,100\n"
+}
