@@ -1,38 +1,7 @@
 # Notes
 
 ## Open questions
-- **Should a bonus be set aside from its sponsor's cap?** It isn't, so the sponsor's matches can
-  leave it with nothing, even while they match the very gifts that reach it. The host's line then
-  warns "if their cap lasts", or leaves the bonus out.
-- **May the list have a column that identifies each pledge?** It has none, so rule 7 has a gap. A
-  save that reports a failure may still have happened, and the next try knows its row only by its
-  place and its cells. That try doubles the pledge if someone has changed or moved the row meanwhile.
-  It loses one if a like pledge took that row just as the save failed, or while the list couldn't be
-  read.
-- **Will another program, such as a card reader, keep the list open all night?** A save replaces the
-  file, so that a crash can't damage it, and such a program would go on writing to the old one. So
-  while the list is open, corrections are refused, and a new pledge is added in place, where a
-  failing disk or a power cut can damage its own line. Only Linux can tell that it's open, and
-  only for the user's own file, not reached through a link. Otherwise a correction goes ahead, and
-  that program's later lines are lost. Adding corrections as new rows would close this gap, but the
-  amounts in a spreadsheet would no longer add up.
-- **Is a bonus out of reach if it could be won once a match has ended?** It's shown that way until
-  then, even if that's seconds away. The line could say "From 21:00" instead.
-- **Can the night span the hour when the clocks go back?** Times have no zone, so that hour's pledges
-  drop out of the totals, as dated later, until the clock reaches them again.
-- **Is a cap for one offer, or for a sponsor's whole night?** Both are kept. Every offer has a cap,
-  and a sponsor may have another over all of theirs. That one is spent first come, first served, so
-  it can cut a bonus short.
-- **Which cause gets a bonus that names none?** The cause of the gift that wins it.
-- **Does sponsors' money count toward a bonus for reaching a total?** No, since that would be
-  matching it. It does count toward a cause's goal.
-- **Which bonus is nearest, when one needs donors and another dollars?** The one that needs the least
-  money, with each donor reckoned at the median gift so far (the larger, if two are in the middle),
-  or $50 before the first. The larger prize breaks a tie. A bonus that hasn't started is named only
-  if none that's open is within reach.
-- **Is the hundredth donor the hundredth person, or the hundredth gift?** The person. People are told
-  apart by name, ignoring case and spacing, so two who share one count once. Each gift from
-  "Anonymous", "Anon" or a blank name is a new donor.
+None.
 
 ## Rules that must always hold
 1. Money given for one cause never fills another's thermometer, and nor does what it draws from
@@ -44,7 +13,8 @@
 6. What the screen says would win a bonus does win it. When the host says "will win", those gifts
    win all of the prize, and with "up to" they win something, whatever other pledges are entered
    afterwards and whatever times those carry.
-7. No pledge is lost or entered twice, even when several volunteers type at once.
+7. No pledge is lost or entered twice, even when several volunteers type at once. README.md's
+   "Limits" has the exceptions that the owner has accepted.
 
 ## Other rules
 - Gifts are counted in order of time, and in the list's order if their times are the same. A
@@ -53,8 +23,19 @@
 - An offer goes by a pledge's time, and not by when either was entered. It covers a gift at exactly
   `from`, but not one at exactly `until`.
 - A pledge that's dated after the clock waits until then, and the heading counts it as dated later.
+- Every offer has a cap, and a sponsor may have another over all of theirs. That one is spent first
+  come, first served, so it can cut a bonus short. A bonus isn't set aside from it, since that never
+  raises more and can raise less.
 - A match is rounded down to the cent on each gift. The gift that reaches a cap gets what's left.
 - Within one gift, a sponsor's offers draw on the sponsor's cap in the order that they're listed.
+- A bonus that names no cause goes to the cause of the gift that wins it.
+- Sponsors' money counts toward a cause's goal, but not toward a bonus for reaching a total.
+- The hundredth donor is the hundredth person. People are told apart by name, ignoring case and
+  spacing, so two who share one count once. Each gift from "Anonymous", "Anon" or a blank name is a
+  new donor.
+- The nearest bonus is the one that needs the least money, with each donor reckoned at the median
+  gift so far (the larger, if two are in the middle), or $50 before the first. The larger prize
+  breaks a tie. A bonus that hasn't started is named only if none that's open is within reach.
 - The host's line names the prize that's left once the winning gifts have drawn on the sponsor's
   other offers.
 - The line says "will win" only if the sponsor's cap would leave that whole prize after every other
@@ -63,6 +44,8 @@
 - To find that prize, each cause is tried with gifts of $1 or the bonus's minimum, and for a total,
   with one gift too. If some of those ways win nothing, the line names the cause or the size that
   wins. If they all do, the bonus isn't named, and is shown as "Out of reach".
+- A bonus stays "Out of reach" while a live match would use up the cap, even one that's about to
+  end. The host shouldn't ask the room to wait while gifts are being matched.
 - The next gift on the board is taken to be from a new donor, and includes any bonus that it wins.
 - A row with a mistake counts nowhere until it's fixed, and every page says how many there are.
 - An amount is under $1,000,000,000, and a percentage is a whole number from 1 to 1,000,000. A comma
@@ -71,6 +54,7 @@
   its amount is exactly three digits, with or without cents (`500`, `500.5` or `500.50`). The form
   shows both cells. Other rows with blank extra cells count, and a row with no more cells than the
   headings is taken as written.
+- The list has no column of ids, a correction stays in its own row, and times have no zone.
 - The list may have other columns, which are kept, and its columns may be in any order.
 - A list can't be read if a quote isn't closed, or if two stray ones, such as ditto marks, join lines
   that look like pledges. Other cells may have several lines.

@@ -46,7 +46,9 @@ The screen follows both files as they change. The treasurer writes the first:
 - **A match** has `percent` (100 doubles a gift) and `cap`. `per_gift` limits what it adds to one gift.
 - **A bonus** has `bonus`, and either `at_donor` or `at_total`, which is in dollars.
 - Either can be limited by `cause`, `min_gift`, `from` and `until`. A bonus counts only those gifts.
-- A sponsor's own `cap` is optional, and covers all of their offers together.
+- A sponsor's own `cap` is optional, and covers all of their offers together. Nothing in it is set
+  aside for a bonus, so their other offers can spend it first. A bonus is safe when the sponsor's
+  cap covers all of their offers in full.
 
 The second is the volunteers' list, in UTF-8, which is created if it's missing:
 
@@ -68,6 +70,19 @@ spreadsheet meanwhile, since saving that would overwrite the volunteers' pledges
 
 Times are on the local 24-hour clock, on the appeal's date. One before 05:00 is the next morning.
 For any other day, write `2027-03-01 14:00`.
+
+## Limits
+
+- **A failed save that's tried again.** A save that reports a failure may still have happened, and
+  the next try knows its row only by its place and its cells. It doubles the pledge if someone has
+  changed or moved that row meanwhile. It loses one if a like pledge took that row just as the save
+  failed, or while the list couldn't be read.
+- **A program that keeps the list open.** Corrections are refused meanwhile, and a new pledge is added
+  in place, where a failing disk or a power cut can damage its own line. Only Linux can tell that the
+  list is open, and only for the user's own file, not reached through a link. Otherwise a correction
+  goes ahead, and that program's later lines are lost.
+- **The hour when the clocks go back.** Times have no zone, so that hour's pledges drop out of the
+  totals, as dated later, until the clock reaches them again.
 
 ## What's proved
 
@@ -98,6 +113,7 @@ are handed to the screen. `src/promise.stet` defines what sponsors owe. For any 
 - The prize in the host's line, and that a bonus is named only if it can be won. Each way of giving
   that NOTES.md lists is played out on generated nights, and those that the line allows have to win
   more than $0. Which bonus is nearest is tested on examples.
+- That the line's words come true on generated nights, with pledges that are entered late.
 - Which of a sponsor's offers is cut short when their cap runs out.
 - That a row with a mistake is marked to fix. It's proved only that it isn't counted.
 - That the board puts each figure and thermometer under the right cause. Its totals, previews and
@@ -105,7 +121,8 @@ are handed to the screen. `src/promise.stet` defines what sponsors owe. For any 
   fit at 80 by 24.
 - That a correction changes just its own row. Generated mistakes are corrected on a simulated disk.
 - That no pledge is lost or doubled when volunteers save at once, other programs add to the list or
-  keep it open, a save fails and is tried again, or the program crashes. NOTES.md has the exceptions.
+  keep it open, a save fails and is tried again, or the program crashes. The limits above are the
+  exceptions.
 - Reading both files, including amounts, times and which names are one donor, and all drawing and
   keys. The built program is run on 100,000 pledges.
 
