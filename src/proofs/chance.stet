@@ -32,9 +32,8 @@ pub proof fn asked_gifts_win(
 
   claim before.offers[index].paid == 0 and after.offers[index].paid >= asked.assured
 
-  offer = sponsor.offers[index]
-
-  prove earned(offer, all) == offer.cap.units
+  // The milestone is reached, whatever order the gifts are counted in.
+  prove earned(sponsor.offers[index], all) == sponsor.offers[index].cap.units
 
   // Only a spent cap can cut the bonus short, and no other offer can have taken more than its own.
   if after.is_spent() {
