@@ -15,6 +15,13 @@ None.
    afterwards and whatever times those carry.
 7. No pledge is lost or entered twice, even when several volunteers type at once. README.md's
    "Limits" has the exceptions that the owner has accepted.
+8. The papers that `--statements` writes add up, to the cent. A statement's lines, its offers and its
+   causes each sum to that sponsor's bill. For each cause, the donors' amounts sum to `given`, the
+   statements' amounts sum to `sponsored`, and `raised` is what the board shows.
+9. Their folder appears whole or not at all, even if the disk fills or the program is stopped, and
+   nothing that was already there is changed.
+10. No papers are written while a pledge is to fix or dated later.
+11. A statement names no donor and no other sponsor.
 
 ## Other rules
 - Gifts are counted in order of time, and in the list's order if their times are the same. A
@@ -71,3 +78,15 @@ None.
 - Causes and live offers that don't fit on the board with their figures whole take turns of 8
   seconds. Offers that are over are shown there only if there's room. A bonus is celebrated for 20
   seconds after the winning gift's time.
+- A statement's line names a limit only if the offer paid less than its percentage, rounded down, or
+  less than its bonus. In a tie it names the limit per gift, then the offer's cap, then the sponsor's.
+- A bonus has one line, for the gift that reached it, even at $0. No other gift that drew nothing has
+  one. A bonus that wasn't reached says how far the gifts that it covers got.
+- A line has the gift's own date, so one at 00:30 has the next day's. Seconds are shown unless they're 0.
+- A statement gives the title and the causes as the appeal has them, even one that's named after a
+  donor or a sponsor. A control character in a name, such as a line break, is shown as `�`.
+- A table begins with a byte-order mark only if it has text beyond ASCII, which a spreadsheet would
+  otherwise garble. As in the list, a `'` goes before a name that a spreadsheet would run as a formula.
+- Even an empty folder, a file or a link at the folder's name is refused. The folder that holds it has
+  to exist.
+- Withdrawn pledges are in none of the papers, and never hold them up, whatever their times.
