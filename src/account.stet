@@ -39,7 +39,7 @@ pub fn Progress.is_won(self) -> Bool {
 }
 
 // A fraction of a cent is dropped, so that a sponsor never pays more than the promised rate.
-fn share_of(amount: Amount, percent: Percent, per_gift: Amount?) -> Money {
+pub fn share_of(amount: Amount, percent: Percent, per_gift: Amount?) -> Money {
   share = Money.units(amount.units * percent / 100)
   if per_gift is some(most) { min(share, most) } else { share }
 }

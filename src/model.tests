@@ -139,3 +139,39 @@ pub fn owed(sponsor: Sponsor, gifts: [Gift]) -> Money {
 pub fn unlocked_by(sponsors: [Sponsor], gifts: [Gift], index: Size) -> Money {
   sponsors.sum(sponsor => owed(sponsor, gifts[..index + 1]) - owed(sponsor, gifts[..index]))
 }
+
+// A line of a statement. `offer` and `gift` are positions.
+pub data Payment { offer: Size, gift: Size, amount: Money, cut: Text? }
+
+// The lines of all of a sponsor's offers, in the order that they're paid.
+pub fn payments(sponsor: Sponsor, gifts: [Gift]) -> List<Payment> {
+  var made = List<Payment>()
+  for position, given in gifts {
+    for index, terms in sponsor.offers {
+      var uncut = 0, limits = List<(Text, Int)>()
+      if terms.reward is :share(percent, per_gift) {
+        if covers(terms.scope, given) { uncut = given.amount.units * percent / 100 }
+        if per_gift is some(most) { limits.push(("limit per gift", most.units)) }
+      } else {
+        uncut = cents_earned(terms, gifts[..position + 1]) - cents_earned(terms, gifts[..position])
+      }
+
+      spent = made.filter(paid => paid.offer == index).sum(paid => paid.amount.units)
+      limits.push(("offer's cap", terms.cap.units - spent))
+      if sponsor.cap is some(most) {
+        limits.push(("sponsor's cap", most.units - made.sum(paid => paid.amount.units)))
+      }
+
+      var cents = uncut, cut: Text? = none
+      for (name, most) in limits {
+        if most < cents { (cents, cut) = (most, name) }
+      }
+
+      if cents > 0 or (terms.reward is :bonus(_) and uncut > 0) {
+        made.push(Payment { offer: index, gift: position, amount: Money.units(cents), cut })
+      }
+    }
+  }
+
+  made
+}
