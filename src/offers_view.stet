@@ -4,7 +4,6 @@ import extra/tui { Run, Style }
 import ./account { Account, Status }
 import ./appeal { Appeal }
 import ./chance { is_out_of_reach }
-import ./money { dollars }
 import ./night { Night }
 import ./wall_time { WallTime }
 import ./wording
@@ -57,9 +56,8 @@ pub fn page(current: Night, now: WallTime) {
 }
 
 fn statement(sponsor: Account, plan: Appeal, now: WallTime) {
-  limit: Text = if sponsor.cap is some(cap) { " of at most {dollars(cap)}" } else { "" }
   ui.separator()
-  ui.text("{sponsor.name} pays {dollars(sponsor.paid)}{limit}", style: Style { bold: true })
+  ui.text(wording.bill(sponsor), style: Style { bold: true })
   for index, progress in sponsor.offers {
     ui.row(gap: 2, padding: (2, 0), () => {
       ui.text(wording.full_terms(progress.offer, plan), width: :fill)

@@ -31,3 +31,35 @@ pub fn list_text(lines: [Str]) -> Text {
 pub fn night_of(sponsors: [Text], lines: [Str], clock: Str = "20:00") -> Night {
   Night.new(Appeal.parse(appeal_text(sponsors)), pledge_list.rows(list_text(lines)), at(clock))
 }
+
+// The night that the papers are tested on.
+pub fn gala_text(bank_cap: Int = 1_000) -> Text {
+  bank = sponsor(
+    "Bank",
+    [`"percent": 100, "cap": 800, "per_gift": 300`, `"bonus": 400, "at_donor": 3`],
+    "{bank_cap}",
+  )
+  dental = sponsor("Dental", [
+    `"percent": 50, "cap": 100, "cause": "Youth"`,
+    `"bonus": 250, "at_total": 5000`,
+  ])
+  causes = `[{"name": "Roof", "goal": 5000}, {"name": "Youth", "goal": 2000}]`
+  `{"title": "Gala", "date": "2027-03-06", "causes": `
+    + causes
+    + `, "sponsors": [`
+    + "{bank}, {dental}]}"
+}
+
+pub const gala_lines: [Str] = [
+  "19:00,Ann Chen,500,Roof",
+  "19:20,ann chen,100.01,Youth",
+  `19:10,"Fay, Jr",250,Youth`,
+  "19:30,Anon,400,Roof",
+  "19:40,Bo,0,Roof",
+  "19:50,,20,Youth",
+]
+
+pub fn gala(lines: [Str] = gala_lines, bank_cap: Int = 1_000) -> Night {
+  rows = pledge_list.rows(list_text(lines))
+  Night.new(Appeal.parse(gala_text(bank_cap)), rows, at("2027-03-06 22:00"))
+}

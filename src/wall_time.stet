@@ -26,11 +26,18 @@ pub fn WallTime.parse(text: Str, date: Date) -> WallTime? {
 
 // Writes the shortest text that `parse` reads as this time.
 pub fn WallTime.written(self, date: Date) -> Text {
-  moment = Moment.from_seconds(Int(self))
-  clock = time.time_of_day(moment)
+  text = @clock_text()
+  if WallTime.parse(text, date) == self { text } else { @with_date() }
+}
+
+pub fn WallTime.with_date(self) -> Text {
+  "{time.date(Moment.from_seconds(Int(self)))} {@clock_text()}"
+}
+
+fn WallTime.clock_text(self) -> Text {
+  clock = time.time_of_day(Moment.from_seconds(Int(self)))
   seconds = if clock.second == 0 { "" } else { ":{clock.second.zero_pad(2)}" }
-  text = "{clock.hour.zero_pad(2)}:{clock.minute.zero_pad(2)}{seconds}"
-  if WallTime.parse(text, date) == self { text } else { "{time.date(moment)} {text}" }
+  "{clock.hour.zero_pad(2)}:{clock.minute.zero_pad(2)}{seconds}"
 }
 
 pub fn WallTime.to_minute(self) -> WallTime { self - WallTime(Int(self).floor_mod(60)) }

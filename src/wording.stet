@@ -53,6 +53,11 @@ pub fn full_terms(terms: Offer, plan: Appeal) -> Text {
   text
 }
 
+pub fn bill(sponsor: Account) -> Text {
+  limit: Text = if sponsor.cap is some(cap) { " of at most {dollars(cap)}" } else { "" }
+  "{sponsor.name} pays {dollars(sponsor.paid)}{limit}"
+}
+
 pub fn status(sponsor: Account, progress: Progress, plan: Appeal, now: WallTime) -> Text {
   paid = dollars(progress.paid)
   match sponsor.status(progress, now) {

@@ -1,0 +1,60 @@
+// A statement in the words that its sponsor reads. It leaves the charity, so it must name no donor
+// and no other sponsor.
+import printf
+import ./account { Progress }
+import ./money { dollars }
+import ./night { Night }
+import ./statement { Line, Statement }
+import ./wording
+
+// The statement has to be for the gifts of this night.
+pub fn text(made: Statement, current: Night) -> Text {
+  plan = current.appeal
+  var letter = ""
+  add_line(edit letter, plan.title)
+  add_line(edit letter, "{plan.date}")
+  add_line(edit letter, "")
+  add_line(edit letter, wording.bill(made.account))
+  for cause, part in made.by_cause {
+    if part > 0 {
+      add_line(edit letter, "  {dollars(part)} to {plan.causes[cause].name}")
+    }
+  }
+
+  for index, item in made.items {
+    progress = made.account.offers[index]
+    add_line(edit letter, "")
+    add_line(edit letter, "{wording.full_terms(progress.offer, plan)}: paid {dollars(item.paid)}")
+    for line in item.lines { add_line(edit letter, "  {payment(line, current)}") }
+    if how_far(progress) is some(reached) { add_line(edit letter, "  Not reached: {reached}") }
+  }
+
+  letter
+}
+
+// A name in the appeal may have a line break, or a code that a terminal would act on.
+fn add_line(edit letter: Text, line: Str) {
+  letter.add(printf.replace_control_chars(line))
+  letter.push('\n')
+}
+
+fn payment(line: Line, current: Night) -> Text {
+  arrival = current.arrivals[line.gift]
+  row = current.pledges[arrival.pledge].row.number
+  given = arrival.gift
+  cause = current.appeal.causes[given.cause].name
+  reason: Text = if line.cut is some(cut) { " ({cut.words})" } else { "" }
+  "Row {row}, {given.at.with_date()}, {cause}, gift of {dollars(given.amount)}: "
+    + "paid {dollars(line.paid)}{reason}"
+}
+
+// Returns none unless the offer is a bonus that wasn't reached.
+fn how_far(progress: Progress) -> Text? {
+  if progress.is_won() { return none }
+  match progress.offer.reward {
+    :share(_, _) => none
+    :bonus(:donors(count)) =>
+      "{progress.donors.count.with_commas()} of {count.with_noun("donor", "donors")}"
+    :bonus(:total(total)) => "{dollars(progress.given)} of {dollars(total)}"
+  }
+}
