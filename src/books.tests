@@ -1,0 +1,88 @@
+import ./model { SmallRow, SmallSponsor, appeal_of, cause_names, rows_of }
+import ./samples { gala }
+import ./wall_time { WallTime }
+
+test "the causes' table has what was given and sponsored for each" {
+  expect causes_table(gala()).lines() == [
+    "cause,goal,given,sponsored,raised",
+    "Roof,5000.00,900.00,649.99,1549.99",
+    "Youth,2000.00,370.01,450.01,820.02",
+  ]
+}
+
+test "the donors' table has a row for each person, and for each anonymous gift" {
+  expect donors_table(gala()).lines() == [
+    "donor,rows,total,Roof,Youth",
+    "Ann Chen,2 3,600.01,500.00,100.01",
+    `"Fay, Jr",4,250.00,0.00,250.00`,
+    "Anonymous,5,400.00,400.00,0.00",
+    "Anonymous,7,20.00,0.00,20.00",
+  ]
+}
+
+test "with no pledges, there are no donors and the causes have nothing" {
+  expect donors_table(gala([])) == "donor,rows,total,Roof,Youth\n"
+  expect causes_table(gala([])).lines()[1] == "Roof,5000.00,0.00,0.00,0.00"
+}
+
+test "a donor's place and spelling are from their earliest gift that counts" {
+  current = gala([
+    "18:00,bo li,0,Roof",
+    "19:30,BO LI,1,Roof",
+    "19:20,Ann,2,Roof",
+    "19:10,Bo Li,4,Roof",
+  ])
+  expect donors_table(current).lines()[1..] == ["Bo Li,3 5,5.00,5.00,0.00", "Ann,4,2.00,2.00,0.00"]
+}
+
+test "a spreadsheet can read an accented name, and won't run one as a formula" {
+  expect donors_table(gala(["19:00,Zoë,1,Roof"]))
+    == "\u{feff}donor,rows,total,Roof,Youth\nZoë,2,1.00,1.00,0.00\n"
+  expect csv.rows(donors_table(gala(["19:00,=1+1,1,Roof"])), ',')[1][0] == "'=1+1"
+}
+
+// The cells of the donors' table, worked out from the list alone.
+fn expected_donors(small: [SmallRow]) -> List<List<Text>> {
+  sound = List
+    .filled_by(small.size, index => (index + 2, small[index]))
+    .filter_map(((number, row)) => if row is :sound(given) { some((number, given)) } else { none })
+  var expected = List<List<Text>>()
+  for (number, first) in sound.sorted_by(((_, given)) => given.at) {
+    own = sound.filter(((other, given)) => {
+      other == number or (first.donor is not none and given.donor == first.donor)
+    })
+
+    name: Text = first.donor.map(n => "donor {n}") else "Anonymous"
+    var cells: List<Text> = [name, own.map(((other, _)) => "{other}").join(" ")]
+    cells.push(Money.units(own.sum(((_, given)) => Int(given.cents))).text())
+    for cause in 0..cause_names.size {
+      cents = own.sum(((_, given)) => if given.cause == cause { Int(given.cents) } else { 0 })
+      cells.push(Money.units(cents).text())
+    }
+
+    expected.push_unique(cells)
+  }
+
+  expected
+}
+
+test "the tables agree with the list, with each other and with the board" (
+  sponsors: List<SmallSponsor>,
+  small: List<SmallRow>,
+) {
+  current = Night.new(appeal_of(sponsors), rows_of(small), WallTime(5))
+  donors = copy csv.rows(donors_table(current), ',')[1..]
+  expect donors == expected_donors(small) and donors.size == current.donor_count
+
+  causes = csv.rows(causes_table(current), ',')
+  gifts = model.counted(small, 5)
+  for cause, name in cause_names {
+    given = donors.sum(cells => Money.read(cells[3 + cause]) else panic("it isn't an amount"))
+    sponsored = current.appeal.sponsors
+      .flat_map(sponsor => model.payments(sponsor, gifts))
+      .filter(paid => gifts[paid.gift].cause == cause)
+      .sum(paid => paid.amount)
+    expect causes[1 + cause].join(",") == "{name},1.00,{given},{sponsored},{given + sponsored}"
+    expect given + sponsored == current.tally.funds[cause].total()
+  }
+}
