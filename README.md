@@ -71,6 +71,29 @@ spreadsheet meanwhile, since saving that would overwrite the volunteers' pledges
 Times are on the local 24-hour clock, on the appeal's date. One before 05:00 is the next morning.
 For any other day, write `2027-03-01 14:00`.
 
+## After the night
+
+    tmp/main demo/appeal.json demo/pledges.csv --at 2027-03-06T22:00 --statements tmp/papers
+
+That reads both files once, writes these papers into a new folder, prints what each sponsor pays and
+exits. It needs no terminal.
+
+- **`sponsor-1.txt`, `sponsor-2.txt` and so on** are the sponsors' statements, in the appeal's order.
+  Each has the bill, how much of it goes to each cause, and each gift that an offer paid on, by its
+  row. A payment that was cut short says what set it: the limit per gift, the offer's cap or the
+  sponsor's cap. A statement names no donor and no other sponsor, so it can be sent as it is.
+- **`causes.csv`** has each cause's goal, and what was given, sponsored and raised.
+- **`donors.csv`** has each donor's rows, and their own money in all and for each cause. Each
+  anonymous gift has a row of its own.
+
+One missing gift can change what every later gift drew, so it refuses while any pledge is to fix or
+dated later, and lists those rows. It also refuses if the folder exists, since that may hold
+statements that were sent, or if either file is missing or can't be read. A refusal or a failure to
+write says why on standard error, and the exit code is 1.
+
+The folder appears whole or not at all. A run that's stopped may leave a hidden folder beside it,
+`.partial-tree-of-NAME`, which the next run into that name removes.
+
 ## Limits
 
 - **A failed save that's tried again.** A save that reports a failure may still have happened, and
@@ -83,6 +106,8 @@ For any other day, write `2027-03-01 14:00`.
   goes ahead, and that program's later lines are lost.
 - **The hour when the clocks go back.** Times have no zone, so that hour's pledges drop out of the
   totals, as dated later, until the clock reaches them again.
+- **Two people with one name.** Donors are told apart by name alone, so those two count as one donor,
+  and share a row in `donors.csv`.
 
 ## What's proved
 

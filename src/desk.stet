@@ -52,6 +52,14 @@ pub fn Desk.open(take appeal_path: Path, take list_path: Path, now: WallTime) ->
   Desk { appeal_file, list_file, night: Frozen.of(Night.new(plan, rows, now)), now }
 }
 
+// Reads each file once, and doesn't create a missing list.
+pub fn read_night(appeal_path: Path, list_path: Path, now: WallTime) -> Night {
+  var appeal_file = Followed { path: appeal_path }, list_file = Followed { path: list_path }
+  plan = appeal_file.reread(Appeal.parse) else panic("a first reading is new")
+  rows = list_file.reread(pledge_list.rows) else panic("a first reading is new")
+  Night.new(plan, rows, now)
+}
+
 // Creates the list, unless it's there or another volunteer gets there first.
 fn start_list(path: Path) {
   if io.exists(path) { return }

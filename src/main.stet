@@ -1,26 +1,31 @@
 // thermometer APPEAL PLEDGES
 //
-// Shows a fundraising night on the terminal until the user quits.
+// Shows a fundraising night on the terminal until the user quits, or writes its statements.
 import cli
 import io
+import printf
 import screen_io { ScreenIo }
 import system
 import terminal
 import zone
 import extra/term_ui as ui
 import ./desk { Desk }
+import ./papers { Unsettled }
 import ./problem { Problem }
 import ./view
 import ./wall_time { WallTime }
 
 // Shows each cause's progress on a fundraising night.
 data Options {
-  appeal: cli.File,     // the causes and the sponsors' offers, in JSON
-  pledges: cli.File,    // the volunteers' list, in CSV
-  at: zone.LocalTime?,  // rehearse, with the clock starting at a time such as 2027-01-08T19:30
+  appeal: cli.File,       // the causes and the sponsors' offers, in JSON
+  pledges: cli.File,      // the volunteers' list, in CSV
+  at: zone.LocalTime?,    // rehearse, with the clock starting at a time such as 2027-01-08T19:30
+  statements: cli.File?,  // write the statements and the tables into this new folder, and exit
 }
 
-Options is cli.Cli { appeal as "APPEAL", pledges as "PLEDGES", at as "--at TIME" }
+Options is cli.Cli {
+  appeal as "APPEAL", pledges as "PLEDGES", at as "--at TIME", statements as "--statements FOLDER"
+}
 
 // How long the program has to finish after a signal such as SIGTERM.
 const time_to_stop = 5s
@@ -61,12 +66,35 @@ fn run(options: Options) -> ui.Ending {
   ending
 }
 
+fn write_statements(options: Options, folder: Path) {
+  now = HallClock.starting_at(options.at).now()
+  bills = papers.write(desk.read_night(options.appeal.path(), options.pledges.path(), now), folder)
+  io.write_stdout(bills.map(bill => "{printf.replace_control_chars(bill)}\n").join("")) catch e {
+    fail Problem { message: "the papers are written, but can't be listed: {e.unquoted()}" }
+  }
+}
+
+fn report(message: Str) -> u8 { io.report(1, "thermometer: {system.unquoted_line(message)}") }
+
+fn report_unsettled(unsettled: Unsettled) -> u8 {
+  for row in unsettled.rows { io.print_error(printf.replace_control_chars(row)) }
+  report("nothing was written, since a missing gift can change what later ones drew")
+}
+
 fn main() -> u8 {
   options = cli.read<Options>("thermometer") catch e { return cli.report(e) }
-  ending = run(options) catch e {
-    return io.report(1, "thermometer: {system.unquoted_line(e.message)}")
+  if options.statements is some(folder) {
+    write_statements(options, folder.path()) catch e {
+      return match e {
+        Problem(refusal) => report(refusal.message)
+        Unsettled(unsettled) => report_unsettled(unsettled)
+      }
+    }
+
+    return 0
   }
 
+  ending = run(options) catch e { return report(e.message) }
   match ending {
     :quit => 0
     :interrupted => 130  // as a shell reports Ctrl-C

@@ -1,9 +1,12 @@
 // These tests run the real main on a simulated machine.
+import file_details
+import io
 import extra/tui
 import server/scenarios {
-  HostProcess, becomes_true, read_file, run_command, start_command, write_file,
+  CommandResult, HostProcess, becomes_true, main_host, read_file, remove_file, run_command,
+  start_command, write_file,
 }
-import ./samples { appeal_text, list_text, sponsor }
+import ./samples { appeal_text, gala_lines, gala_text, list_text, sponsor }
 
 const arguments = "appeal.json pledges.csv --at 2027-01-08T20:00"
 
@@ -138,4 +141,132 @@ test "on the night itself, the clock is the hall's local time" with scenarios {
       expect shows(start_command("appeal.json new.csv", has_terminal: true), "2027-03-01 04:00")
     },
   )
+}
+
+fn after_the_gala(lines: [Str], scene: fn()) {
+  (offers, pledges) = (gala_text(), list_text(lines))
+  scenarios.run(
+    main,
+    autostart: false,
+    files: [("appeal.json", offers.bytes), ("pledges.csv", pledges.bytes)],
+    scene,
+  )
+}
+
+fn at_gala(clock: Str = "22:00") -> Text { "appeal.json pledges.csv --at 2027-03-06T{clock}" }
+
+fn statements_into(folder: Str, clock: Str = "22:00") -> CommandResult {
+  run_command("{at_gala(clock)} --statements {folder}")
+}
+
+fn names_in(folder: Str) -> List<Text> {
+  main_host().run_function(() => io.list_names("./{folder}"))
+}
+
+// Every simulated machine starts with a folder called data.
+fn top_names() -> List<Text> {
+  main_host().run_function(() => io.list_names(".")).filter(name => name != "data")
+}
+
+fn paper(path: Str) -> Text { read_file(path) else panic("{path} is missing") }
+
+fn papers_in(folder: Str) -> List<Text> { names_in(folder).map(name => paper("{folder}/{name}")) }
+
+test "--statements writes four papers without a terminal, and says what's paid" with scenarios {
+  after_the_gala(gala_lines, () => {
+    expect statements_into("out") == CommandResult {
+      stdout: "sponsor-1.txt: Bank pays $1,000\nsponsor-2.txt: Dental pays $100\n",
+    }
+
+    expect top_names() == ["appeal.json", "out", "pledges.csv"]
+    expect names_in("out") == ["causes.csv", "donors.csv", "sponsor-1.txt", "sponsor-2.txt"]
+    bank = paper("out/sponsor-1.txt")
+    expect bank.contains("Bank pays $1,000 of at most $1,000\n  $649.99 to Roof\n")
+    expect not (bank.contains("Ann") or bank.contains("Fay") or bank.contains("Dental"))
+    expect paper("out/sponsor-2.txt").contains("Dental pays $100\n  $100 to Youth\n")
+    expect paper("out/causes.csv").contains("\nRoof,5000.00,900.00,649.99,1549.99\n")
+    expect paper("out/donors.csv").contains("\nAnn Chen,2 3,600.01,500.00,100.01\n")
+    expect read_file("pledges.csv") == list_text(gala_lines)
+  })
+}
+
+test "after a correction, the papers need a new folder" with scenarios {
+  after_the_gala(gala_lines, () => {
+    expect statements_into("out").exit_code == 0
+    sent = papers_in("out")
+
+    program = start_command(at_gala(), has_terminal: true)
+    expect shows(program, "Gala")
+    program.type_text("p\x1b[H\r\t\t\x7f\x7f\x7f\x7fYouth\rq")
+    expect program.wait_for_exit(3s) == 0
+
+    expect statements_into("out") == CommandResult {
+      exit_code: 1,
+      stderr: "thermometer: can't write the papers: out: it already exists\n",
+    }
+
+    expect papers_in("out") == sent
+    expect statements_into("new").exit_code == 0
+    expect paper("new/sponsor-1.txt").contains("\n  $349.99 to Roof\n  $650.01 to Youth\n")
+    expect paper("new/sponsor-2.txt").lines().filter(line => line.contains("Row"))
+      == ["  Row 2, 2027-03-06 19:00, Youth, gift of $500: paid $100 (offer's cap)"]
+  })
+}
+
+test "an empty folder, a file or a link is in the way too" with scenarios {
+  name = each("empty", "pledges.csv", "link")
+  after_the_gala(gala_lines, () => {
+    main_host().run_function(() => {
+      io.make_folders("empty")
+      file_details.make_symlink("nowhere", "link")
+    })
+
+    refused = statements_into(name)
+    expect refused.exit_code == 1 and refused.stderr.ends_with("{name}: it already exists\n")
+    expect top_names() == ["appeal.json", "empty", "link", "pledges.csv"]
+    expect names_in("empty").is_empty() and read_file("pledges.csv") == list_text(gala_lines)
+  })
+}
+
+test "no papers are written while a pledge is to fix or dated later" with scenarios {
+  after_the_gala(gala_lines + ["19:55,Cy,ten,Roof", "23:00,Di,50,Roof"], () => {
+    refused = statements_into("out")
+    expect refused.exit_code == 1 and refused.stdout == ""
+    expect refused.stderr.lines() == [
+      `row 8 is to fix: "ten" isn't an amount like 1,250.50`,
+      "row 9 is dated later: 2027-03-06 23:00",
+      "thermometer: nothing was written, since a missing gift can change what later ones drew",
+    ]
+
+    expect statements_into("out", "23:00").exit_code == 1
+    write_file("pledges.csv", paper("pledges.csv").replace("ten", "10") + "23:59,Ed,0,Roof\n")
+    expect statements_into("out").exit_code == 1
+    expect top_names() == ["appeal.json", "pledges.csv"]
+
+    expect statements_into("out", "23:00").exit_code == 0
+    expect paper("out/causes.csv").contains("\nRoof,5000.00,960.00,649.99,1609.99\n")
+  })
+}
+
+test "a list with only its headings gives statements for $0" with scenarios {
+  after_the_gala([], () => {
+    expect statements_into("out")
+      == CommandResult { stdout: "sponsor-1.txt: Bank pays $0\nsponsor-2.txt: Dental pays $0\n" }
+    expect paper("out/sponsor-1.txt").contains("0 of 3 donors")
+    expect paper("out/sponsor-2.txt").contains("Dental pays $0\n")
+  })
+}
+
+test "a file that's missing or can't be read is refused, and nothing is created" with scenarios {
+  (name, other) = each(("appeal.json", "pledges.csv"), ("pledges.csv", "appeal.json"))
+  after_the_gala(gala_lines, () => {
+    write_file(name, "oops")
+    refused = statements_into("out")
+    expect refused.exit_code == 1 and refused.stderr.starts_with("thermometer: {name}: ")
+
+    remove_file(name)
+    expect statements_into("out")
+      == CommandResult { exit_code: 1, stderr: "thermometer: {name}: no such file or folder\n" }
+    expect top_names() == [other]
+  })
 }

@@ -1,0 +1,60 @@
+// Writes the statements and the tables into a new folder.
+import file_trees { TreeWriter }
+import system
+import ./books
+import ./letter
+import ./money { dollars }
+import ./night { Night, Pledge }
+import ./problem { Problem }
+import ./statement { Statement }
+
+// Returns a line for each sponsor, with their statement's name and what they pay.
+pub fn write(current: Night, folder: Path) -> List<Text> {
+  rows = reasons_to_wait(current.pledges)
+  if not rows.is_empty() { fail Unsettled { rows } }
+  save(current, folder) catch e {
+    fail Problem { message: "can't write the papers: {e.operator_message()}" }
+  }
+
+  accounts = current.tally.accounts
+  List.filled_by(accounts.size, index => {
+    "{statement_name(index)}: {accounts[index].name} pays {dollars(accounts[index].paid)}"
+  })
+}
+
+// The rows that don't count yet, each with its reason.
+pub data Unsettled { rows: List<Text> }
+
+// One missing gift can change what every later gift drew.
+fn reasons_to_wait(pledges: [Pledge]) -> List<Text> {
+  pledges.filter_map(pledge => match pledge.standing {
+    :faulty(reason) => some("row {pledge.row.number} is to fix: {reason}")
+    :waiting(given) => some("row {pledge.row.number} is dated later: {given.at.with_date()}")
+    :counted(_) | :withdrawn => none
+  })
+}
+
+fn statement_name(sponsor: Size) -> Text { "sponsor-{sponsor + 1}.txt" }
+
+// The folder is filled under another name, and takes its own only if that's still free.
+fn save(current: Night, folder: Path) {
+  plan = current.appeal
+  gifts = current.arrivals.map(arrival => arrival.gift)
+  options = system.TreeOptions {
+    max_total_bytes: Size.largest(),
+    max_entries: Size.largest(),
+    mode: 0o666,
+  }
+
+  file_trees.save_tree_with(folder, options, (edit tree) => {
+    for index, sponsor in plan.sponsors {
+      made = Statement.new(sponsor, plan.causes.size, gifts)
+      add_paper(edit tree, statement_name(index), letter.text(made, current))
+    }
+
+    add_paper(edit tree, "causes.csv", books.causes_table(current))
+    add_paper(edit tree, "donors.csv", books.donors_table(current))
+  })
+}
+
+fn add_paper(edit tree: TreeWriter, name: Str, text: Str) { tree.add_file(name, add => add(text)) }
