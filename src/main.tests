@@ -270,3 +270,33 @@ test "a file that's missing or can't be read is refused, and nothing is created"
     expect top_names() == [other]
   })
 }
+
+test "the papers appear whole or not at all, after a kill, a power cut or a disk fault"
+    with scenarios {
+  after_the_gala(gala_lines, () => scenarios.check_all_or_nothing("{at_gala()} --statements out"))
+}
+
+test "a disk that fills up leaves nothing behind, and is reported" with scenarios {
+  after_the_gala(gala_lines, () => {
+    expect statements_into("whole").exit_code == 0
+    needed = papers_in("whole").sum(text => text.size)
+    room = each(0, needed / 2, needed - 1)
+    main_host().edit_disk((edit disk) => { disk.free_bytes = room })
+
+    failed = statements_into("out")
+    expect failed.exit_code == 1 and failed.stdout == ""
+    expect failed.stderr.ends_with("the disk is full\n")
+    expect top_names() == ["appeal.json", "pledges.csv", "whole"]
+  })
+}
+
+test "of two runs into one folder, one writes all the papers and one is refused" with scenarios {
+  after_the_gala(gala_lines, () => {
+    write_file("other.csv", list_text(["19:00,Cy,5,Youth"]))
+    scenarios.check_concurrent(
+      "{at_gala()} --statements out",
+      "{at_gala().replace("pledges.csv", "other.csv")} --statements out",
+      busy: ["busy"],
+    )
+  })
+}

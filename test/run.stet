@@ -1,5 +1,6 @@
 // Types into the built program, PROGRAM, on a terminal of its own, and checks what it draws. The
-// night is far larger than a real one, with 100,000 pledges and 20 offers.
+// night is far larger than a real one, with 100,000 pledges and 20 offers. Then it has the program
+// write the statements.
 import exec
 import io
 import net
@@ -25,6 +26,21 @@ fn write_large_night() {
 
   rows = List.filled_by(100_000, n => "19:{(n % 60).zero_pad(2)},Donor {n},10,Roof\n")
   io.save("pledges.csv", "time,donor,amount,cause\n" + rows.join(""))
+}
+
+fn check_statements() {
+  program = settings.text("PROGRAM") else panic("PROGRAM isn't set")
+  :started(child) = exec.start("{program} appeal.json pledges.csv --statements papers")
+    else panic("it didn't start")
+  if not exec.wait_for_end(child) is :exited(0) { panic("it didn't write the statements") }
+
+  causes = io.read_text("papers/causes.csv")
+  if not causes.ends_with("\nRoof,1000.00,1000020.00,10000.00,1010020.00\n") { panic("{causes}") }
+  if io.read_text("papers/donors.csv").lines().size != 1 + 100_001 { panic("a donor is missing") }
+  last = io.read_text("papers/sponsor-10.txt")
+  if last.count("paid $10\n") != 100 or not last.contains("100,001 of 100,011 donors") {
+    panic("{last}")
+  }
 }
 
 fn main() {
@@ -57,4 +73,6 @@ fn main() {
   // Read to the end, since it can't end while the terminal's buffer is full.
   while tasks.limit_waits(60s, () => terminal.next()) is not none {}
   if not exec.wait_for_end(child) is :exited(0) { panic("it didn't end cleanly") }
+
+  check_statements()
 }
