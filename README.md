@@ -112,7 +112,8 @@ The folder appears whole or not at all. A run that's stopped may leave a hidden 
 ## What's proved
 
 The proofs begin once the offers and each row's cells have been read, and end at the figures that
-are handed to the screen. `src/promise.stet` defines what sponsors owe. For any offers and any list:
+are handed to the screen or the papers. `src/promise.stet` defines what sponsors owe. For any offers
+and any list:
 
 - The gifts that are counted are just the sound pledges whose time has come, each once, in order of
   time and then of the list. The number of donors and the median gift are those of these gifts.
@@ -132,6 +133,13 @@ are handed to the screen. `src/promise.stet` defines what sponsors owe. For any 
   correction or a change to the offers can still alter what's needed. It's only tested that the line
   says "will win" when that part is the whole prize, and "up to" when it's some.
 - The level that's worked out for a thermometer reaches the top only at the goal.
+- A statement's bill is what the sponsor promised for the gifts that it's made from. Its lines, its
+  offers and its causes each add up to that, and each cause has just what its own gifts drew.
+- For each cause, statements that are made from the board's gifts add up to the board's money from
+  sponsors. The donors' amounts add up to its money from donors, and there are as many donors as the
+  board counts.
+- The papers aren't written while a pledge is marked to fix or dated later. `--statements` writes to
+  files only through the library that makes a new folder.
 
 ## What's only tested
 
@@ -148,6 +156,13 @@ are handed to the screen. `src/promise.stet` defines what sponsors owe. For any 
 - That no pledge is lost or doubled when volunteers save at once, other programs add to the list or
   keep it open, a save fails and is tried again, or the program crashes. The limits above are the
   exceptions.
+- Which gift each line of a statement is for, what it paid and which limit it names, and which donor
+  has which rows. These are compared with separate models on generated nights.
+- That the papers are made from the board's gifts, and have the proved figures in the right places.
+- That a statement names no donor and no other sponsor. On generated nights, it has to stay the same
+  when the donors are renamed and other sponsors are added.
+- That the folder appears whole or not at all, and that one that exists is left alone. A kill, a power
+  cut, a disk fault and a second run are simulated at each file operation.
 - Reading both files, including amounts, times and which names are one donor, and all drawing and
   keys. The built program is run on 100,000 pledges.
 

@@ -1,15 +1,37 @@
 // The two tables for the charity's books.
 import csv
 import ./money { Money }
-import ./night { Night }
+import ./night { Night, gifts_of }
+import ./offer { Scope }
+import ./promise { covered_donors, has_given }
+import ./tally { cents_for }
 
 // `name` is spelled as on the donor's first gift, and `given` has their own money for each cause.
 data Donor { name: Text, rows: List<Size>, given: List<Money> }
 
 // The donors are in the order of their first gifts.
 fn donors_of(current: Night) -> List<Donor> {
+  // **The donors are as many as the board counts, and hold just what each cause was given.**
+  claim result.size == current.donor_count
+  claim every donor in result { donor.given.size == current.appeal.causes.size }
+  claim every cause, fund in current.tally.funds {
+    result.sum(donor => donor.given[cause]) == fund.given
+  }
+
+  spec gifts = gifts_of(current.arrivals)
   var donors = List<Donor>(), places = Map<Text, Size>()
-  for arrival in current.arrivals {
+  for position, arrival in current.arrivals {
+    invariant donors.size == covered_donors(Scope {}, gifts[..position])
+    invariant every key: Text {
+      places.has(key) == has_given(key, Scope {}, gifts[..position])
+    }
+
+    invariant every _, place in places { place < donors.size }
+    invariant every donor in donors { donor.given.size == current.appeal.causes.size }
+    invariant every cause in 0..current.appeal.causes.size {
+      donors.sum(donor => donor.given[cause].units) == cents_for(cause, gifts[..position])
+    }
+
     gift = arrival.gift
     row = current.pledges[arrival.pledge].row
     place: Size = if gift.donor is some(key) {

@@ -2,6 +2,7 @@
 //
 // Shows a fundraising night on the terminal until the user quits, or writes its statements.
 import cli
+import file_trees
 import io
 import printf
 import screen_io { ScreenIo }
@@ -67,6 +68,13 @@ fn run(options: Options) -> ui.Ending {
 }
 
 fn write_statements(options: Options, folder: Path) {
+  // The new folder is all that's written, so a missing list isn't created.
+  claim never uses files except [
+    files.read,
+    file_trees.save_tree_with,
+    file_trees.TreeWriter.add_file,
+  ]
+
   now = HallClock.starting_at(options.at).now()
   bills = papers.write(desk.read_night(options.appeal.path(), options.pledges.path(), now), folder)
   io.write_stdout(bills.map(bill => "{printf.replace_control_chars(bill)}\n").join("")) catch e {

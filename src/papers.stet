@@ -10,6 +10,14 @@ import ./statement { Statement }
 
 // Returns a line for each sponsor, with their statement's name and what they pay.
 pub fn write(current: Night, folder: Path) -> List<Text> {
+  // **Nothing is written while a pledge is to fix or dated later,** and no other pledge is in the
+  // way.
+  claim (fails Unsettled)
+    == current.pledges.any(pledge => pledge.standing is :faulty(_) | :waiting(_))
+  claim before file_trees.save_tree_with(_, _, _) {
+    current.pledges.all(pledge => pledge.standing is :counted(_) | :withdrawn)
+  }
+
   rows = reasons_to_wait(current.pledges)
   if not rows.is_empty() { fail Unsettled { rows } }
   save(current, folder) catch e {

@@ -55,3 +55,11 @@ pub spec fn owed(sponsor: Sponsor, gifts: [Gift]) -> Int {
 pub spec fn unlocks(sponsors: [Sponsor], earlier: [Gift], gift: Gift) -> Int {
   sponsors.sum(sponsor => owed(sponsor, earlier + [gift]) - owed(sponsor, earlier))
 }
+
+// The part of a sponsor's bill that the gifts to one cause added.
+pub spec fn owed_to(cause: Int, sponsor: Sponsor, gifts: [Gift]) -> Int {
+  last = gifts.last() else return 0
+  earlier = gifts[..gifts.size - 1]
+  owed_to(cause, sponsor, earlier)
+    + if last.cause == cause { owed(sponsor, gifts) - owed(sponsor, earlier) } else { 0 }
+}

@@ -52,11 +52,11 @@ pub fn Tally.new(appeal: Appeal, gifts: [Gift]) -> Tally {
   tally
 }
 
-spec fn cents_for(cause: Int, gifts: [Gift]) -> Int {
+pub spec fn cents_for(cause: Int, gifts: [Gift]) -> Int {
   gifts.sum(gift => if gift.cause == cause { gift.amount.units } else { 0 })
 }
 
-spec fn unlocked_for(cause: Int, gifts: [Gift], unlocked: [Money]) -> Int {
+pub spec fn unlocked_for(cause: Int, gifts: [Gift], unlocked: [Money]) -> Int {
   require unlocked.size == gifts.size
 
   range_list(0, gifts.size).sum(at => if gifts[at].cause == cause { unlocked[at].units } else { 0 })
