@@ -16,9 +16,6 @@ pub proof fn statements_fill_funds(
   claim made.sum(one => one.by_cause[cause].units) == totals.funds[cause].matched.units
 
   parts_add_up(cause, plan.sponsors, gifts, totals.unlocked)
-  prove every at, one in made {
-    one.by_cause[cause].units == owed_to(cause, plan.sponsors[at], gifts)
-  }
 }
 
 proof fn parts_add_up(cause: Int, sponsors: [Sponsor], gifts: [Gift], unlocked: [Money]) {
