@@ -90,3 +90,5 @@ None.
 - Even an empty folder, a file or a link at the folder's name is refused. The folder that holds it has
   to exist.
 - Withdrawn pledges are in none of the papers, and never hold them up, whatever their times.
+- If only the last sync or the printing of the sponsors' lines fails, the exit code is 1, and the
+  folder stays, whole.
