@@ -1,7 +1,11 @@
 # Notes
 
 ## Open questions
-None.
+- **May a sponsor's statement name the people that their own match lists?** The ticket for `donors`
+  wants the names wherever an offer is put into words, but rule 11 says that a statement names no
+  donor, and "Doubles gifts by Ann Chen" would stand above her gifts. Rule 11 is kept, so a statement
+  says "Doubles gifts by 2 listed people". A sponsor who lists just one person can still tell whose
+  gifts those lines are.
 
 ## Rules that must always hold
 1. Money given for one cause never fills another's thermometer, and nor does what it draws from
@@ -22,6 +26,8 @@ None.
    nothing that was already there is changed.
 10. No papers are written while a pledge is to fix or dated later.
 11. A statement names no donor and no other sponsor.
+12. If a match has `donors`, a listed person's gift gets it, within its limits, and nobody else's gift
+    draws a cent of it.
 
 ## Other rules
 - Gifts are counted in order of time, and in the list's order if their times are the same. A
@@ -40,6 +46,11 @@ None.
 - The hundredth donor is the hundredth person. People are told apart by name, ignoring case and
   spacing, so two who share one count once. Each gift from "Anonymous", "Anon" or a blank name is a
   new donor.
+- The names in a match's `donors` are compared in the same way. A person who's listed twice counts
+  once, with the first place and spelling. `"donors": null` is the same as leaving it out.
+- The screen says whose gifts such a match covers, after any minimum and cause: "by Ann Chen", "by Ann
+  Chen or Bo Reyes" or "by Ann Chen or 2 others". A statement says "by 1 listed person" or "by 3 listed
+  people", even if none of them gave, or else its wording would show who did.
 - The nearest bonus is the one that needs the least money, with each donor reckoned at the median
   gift so far (the larger, if two are in the middle), or $50 before the first. The larger prize
   breaks a tie. A bonus that hasn't started is named only if none that's open is within reach.
@@ -54,6 +65,7 @@ None.
 - A bonus stays "Out of reach" while a live match would use up the cap, even one that's about to
   end. The host shouldn't ask the room to wait while gifts are being matched.
 - The next gift on the board is taken to be from a new donor, and includes any bonus that it wins.
+- That gift, and those that the host asks for, are taken to be from people whom no match lists.
 - A row with a mistake counts nowhere until it's fixed, and every page says how many there are.
 - An amount is under $1,000,000,000, and a percentage is a whole number from 1 to 1,000,000. A comma
   in an amount has to mark thousands, and an hour needs two digits.
