@@ -1,7 +1,6 @@
 // Where the appeal stands at one moment. It follows from the offers, the list and the time alone.
 part proofs/night
 
-import unicode
 import ./appeal { Appeal }
 import ./gift { Donors, Gift }
 import ./money { Amount, Money, parse_dollars }
@@ -9,6 +8,7 @@ import ./offer { CauseId, Offer, Scope, Sponsor }
 import ./pledge_list { Cells, Row }
 import ./problem { Problem }
 import ./promise { covered_donors, earned, owed, unlocks }
+import ./roster { donor_key }
 import ./tally { Tally, cause_rises_by_gift, previews_what_is_owed, same_gifts_give_same_totals }
 import ./wall_time { WallTime }
 
@@ -206,9 +206,4 @@ pub fn read_gift(cells: Cells, plan: Appeal) -> Gift? {
     donor: donor_key(cells.donor),
     amount,
   }
-}
-
-fn donor_key(name: Str) -> Text? {
-  key = unicode.name_key(unicode.words(name).join(" "))
-  if key is "" | "anon" | "anonymous" { none } else { key }
 }
