@@ -1,3 +1,5 @@
+import ./roster { Roster }
+
 fn giving(amount: Amount, donor: Text? = none, cause: Size = 0, at: Int = 0) -> Gift {
   Gift { at: WallTime(at), donor, amount, cause }
 }
@@ -33,6 +35,15 @@ test "a match covers only its cause, its sizes of gift and its time" {
     [Offer { reward: :share(100, none), cap: 100, scope }],
     [giving(Money(amount), none, cause, at)],
   ) == [Money.units(cents)]
+}
+
+test "a match that lists people covers nobody else, and leaves other offers as they are" {
+  scope = Scope { min_gift: 10, donors: Roster.new(["Ann", "Bo"]) }
+  staff = Offer { reward: :share(100, 30), cap: 50, scope }
+  half = Offer { reward: :share(50, none), cap: 100 }
+  gifts = [giving(10, "cy"), giving(10), giving(8, "ann"), giving(40, "ann"), giving(40, "bo")]
+  expect payments([staff], gifts) == [0, 0, 0, 30, 20]
+  expect payments([staff, half], gifts) == [5, 5, 4, 50, 40]
 }
 
 test "a donor counts once toward a bonus, and each anonymous gift counts" {

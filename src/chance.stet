@@ -114,7 +114,8 @@ fn assured_of(sponsor: Account, progress: Progress) -> Money {
   max(progress.offer.cap - shortfall, 0)
 }
 
-// Tries each cause that the bonus covers, with gifts that come as soon as it's open.
+// Tries each cause that the bonus covers, with gifts that come as soon as it's open, from people
+// whom no match lists.
 fn ways_to_meet(
   need: Milestone,
   sponsor: Account,

@@ -130,6 +130,7 @@ test "the same holds for every pair of these offers, under any cap" {
     SmallOffer { ..doubles, min_gift: 6 },
     SmallOffer { ..doubles, until: 3 },
     SmallOffer { ..doubles, from: 3 },
+    SmallOffer { ..doubles, listed: (0, 1) },
   ]
   earlier = [SmallGift { at: 0, donor: 0, cents: 4, cause: 0 }]
   for first in offers {

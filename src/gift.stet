@@ -12,6 +12,10 @@ pub fn Gift.is_in(self, scope: Scope) -> Bool {
 
   if scope.cause is some(cause) and @cause != cause { return false }
   if scope.min_gift is some(least) and @amount < least { return false }
+  if scope.donors is some(roster) and not (@donor is some(key) and roster.keys.has(key)) {
+    return false
+  }
+
   scope.has_started(@at) and not scope.has_expired(@at)
 }
 

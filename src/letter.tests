@@ -1,4 +1,5 @@
 import ./model { SmallRow, SmallSponsor, appeal_of, rows_of }
+import ./roster { Roster }
 import ./samples { gala, night_of, sponsor }
 import ./wall_time { WallTime }
 
@@ -99,6 +100,12 @@ test "a statement is the same whatever the donors are called, and whoever else s
 ) {
   var plan = appeal_of(others + [own]), renamed = rows_of(small)
   for index in 0..others.size { plan.sponsors[index].name = "Rival" }
+  for edit terms in plan.sponsors[others.size].offers {
+    if edit terms.scope.donors is some(roster) {
+      roster = Roster.new(roster.names.map(name => name.replace("donor", "Someone")))
+    }
+  }
+
   for edit row in renamed {
     row.cells.donor = row.cells.donor.replace("donor", "Someone")
   }

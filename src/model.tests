@@ -6,6 +6,7 @@ import ./gift { Gift }
 import ./money { Amount, Money }
 import ./offer { Offer, Reward, Scope, Sponsor }
 import ./pledge_list { Cells, Row }
+import ./roster { Roster }
 import ./wall_time { WallTime }
 
 // The ranges are small, so that gifts tie, offers overlap and caps are reached.
@@ -16,6 +17,7 @@ pub type Few = Int where 0 <= it <= 2
 pub data SmallGift { at: Second, donor: Few?, cents: Cents, cause: Few }
 pub type SmallReward = share(halves: Few, per_gift: Cents?) | donors(Second) | total(Cents)
 
+// `listed` has one person or two, and applies only to a match.
 pub data SmallOffer {
   reward: SmallReward,
   cap: Cents,
@@ -23,6 +25,7 @@ pub data SmallOffer {
   min_gift: Cents?,
   from: Second?,
   until: Second?,
+  listed: (Few, Few)? = none,
 }
 
 pub data SmallSponsor { cap: Cents?, offers: List<SmallOffer> }
@@ -52,11 +55,17 @@ fn SmallOffer.full(self, scale: Int) -> Offer {
     :total(cents) => :bonus(:total(amount(2 * scale * cents)))
   }
 
-  scope = Scope {
+  var scope = Scope {
     cause: @cause,
     min_gift: @min_gift.map(cents => amount(scale * cents)),
     from: @from.map(at => WallTime(at)),
     until: @until.map(at => WallTime(at)),
+  }
+
+  if reward is :share(_, _) and @listed is some((first, second)) {
+    scope.donors = Roster.new(["donor {first}", "donor {second}"]) catch _ {
+      panic("those are people's names")
+    }
   }
 
   Offer { reward, cap: amount(2 * scale * @cap), scope }
@@ -110,6 +119,7 @@ fn covers(scope: Scope, given: Gift) -> Bool {
     and (scope.min_gift else given.amount) <= given.amount
     and (scope.from else given.at) <= given.at
     and given.at < (scope.until else (given.at + 1))
+    and (scope.donors?.names.any(name => given.donor == name) else true)
 }
 
 fn cents_earned(terms: Offer, gifts: [Gift]) -> Int {

@@ -166,7 +166,8 @@ pub fn Night.receipt(self, index: Size) -> Receipt {
   Receipt { donor, gift: arrival.gift, unlocked: @tally.unlocked[index] }
 }
 
-// What a gift would become with its matching money, if a new donor gave it now.
+// What a gift would become with its matching money, if it came now from a new donor whom no match
+// lists.
 pub fn Night.preview(self, amount: Amount, cause: CauseId, now: WallTime) -> Money {
   next = Gift { at: now, donor: none, amount, cause }
   amount + @tally.would_unlock(next)

@@ -1,5 +1,6 @@
 // What sponsors promise.
 import ./money { Amount }
+import ./roster { Roster }
 import ./wall_time { WallTime }
 
 // A position in the appeal's list of causes.
@@ -9,12 +10,13 @@ pub type CauseId = Size
 pub type Percent = Int where 1 <= it <= 1_000_000
 pub type DonorCount = Int where it >= 1
 
-// Which gifts an offer covers. `from` is included, and `until` isn't.
+// Which gifts an offer covers. `from` is included, and `until` isn't. Only a match has `donors`.
 pub data Scope {
   cause: CauseId? = none,
   min_gift: Amount? = none,
   from: WallTime? = none,
   until: WallTime? = none,
+  donors: Roster? = none,
 }
 
 pub fn Scope.has_started(self, now: WallTime) -> Bool { not (@from is some(start) and now < start) }

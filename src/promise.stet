@@ -8,6 +8,12 @@ pub spec fn covers(scope: Scope, gift: Gift) -> Bool {
     and (if scope.min_gift is some(least) { gift.amount >= least })
     and (if scope.from is some(start) { start <= gift.at })
     and (if scope.until is some(end) { gift.at < end })
+    and (scope.donors is none or is_listed(scope, gift))
+}
+
+// The gift is from one of the people that the scope lists.
+pub spec fn is_listed(scope: Scope, gift: Gift) -> Bool {
+  scope.donors is some(roster) and gift.donor is some(key) and roster.keys.has(key)
 }
 
 pub spec fn covered_cents(scope: Scope, gifts: [Gift]) -> Int {
