@@ -44,6 +44,10 @@ The screen follows both files as they change. The treasurer writes the first:
 ```
 
 - **A match** has `percent` (100 doubles a gift) and `cap`. `per_gift` limits what it adds to one gift.
+- A match can have `donors`, as in `"donors": ["Ann Chen", "Bo Reyes"]`, and then covers only those
+  people's gifts, and never an anonymous one. Case and spacing are ignored. The appeal can't be read
+  if the list is empty, is on a bonus, or has a name that's blank, "Anon" or "Anonymous". The board's
+  next gift, and those that the host asks for, are taken to be from people who aren't listed.
 - **A bonus** has `bonus`, and either `at_donor` or `at_total`, which is in dollars.
 - Either can be limited by `cause`, `min_gift`, `from` and `until`. A bonus counts only those gifts.
 - A sponsor's own `cap` is optional, and covers all of their offers together. Nothing in it is set

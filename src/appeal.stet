@@ -6,6 +6,7 @@ import unicode
 import ./money { Amount }
 import ./offer { CauseId, DonorCount, Offer, Percent, Scope, Sponsor }
 import ./problem { Problem }
+import ./roster { Roster }
 import ./wall_time { WallTime }
 
 pub type Name = Text where not unicode.trim(it).is_empty(), "can't be blank"
@@ -36,6 +37,7 @@ data WrittenOffer {
   min_gift: Amount?,
   from: Text?,
   until: Text?,
+  donors: List<Text>?,
 }
 
 // An unknown field is refused, since a misspelled limit would otherwise be no limit.
@@ -84,6 +86,10 @@ fn WrittenSponsor.resolve(self, appeal: Appeal) -> Sponsor {
 }
 
 fn WrittenOffer.resolve(self, appeal: Appeal) -> Offer {
+  if @bonus is not none and @donors is not none {
+    fail Problem { message: "a bonus can't have donors" }
+  }
+
   scope = @scope(appeal)
   match (@percent, @cap, @per_gift, @bonus, @at_donor, @at_total) {
     (some(percent), some(cap), per_gift, none, none, none) => Offer {
@@ -112,6 +118,7 @@ fn WrittenOffer.scope(self, appeal: Appeal) -> Scope {
   if @cause is some(name) { scope.cause = appeal.read_cause(name) }
   if @from is some(text) { scope.from = appeal.read_time(text) }
   if @until is some(text) { scope.until = appeal.read_time(text) }
+  if @donors is some(names) { scope.donors = Roster.new(names) }
   if scope.from is some(start) and scope.until is some(end) and end <= start {
     fail Problem { message: "it has to end after it starts" }
   }

@@ -50,6 +50,12 @@ test "an offer may be limited to a cause, a size of gift and a time" {
   }
 }
 
+test "a match may list its donors" {
+  expect offer_of(`"percent": 100, "cap": 9, "donors": ["Bo", "Ann", "BO"]`).scope.donors?.names
+    == ["Bo", "Ann"]
+  expect offer_of(`"percent": 100, "cap": 9, "donors": null`).scope == Scope {}
+}
+
 test "a sponsor's own cap is read" {
   appeal = Appeal.parse(with_sponsors(`{"name": "Bank", "cap": 70, "offers": []}`))
   expect appeal.sponsors == [Sponsor { name: "Bank", cap: 70, offers: [] }]

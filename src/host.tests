@@ -102,6 +102,14 @@ test "a match that has expired leaves the prize whole, though not assured" {
     == "$600 more in gifts could win $500 from Bank, if their cap lasts."
 }
 
+test "the gifts that are asked for are from people who aren't listed, though they may not be" {
+  staff = doubling + `, "donors": ["Ann", "Bo"]`
+  expect bank_line([staff, at_thousand])
+    == "$600 more in gifts could win $500 from Bank, if their cap lasts."
+  expect bank_line([`"percent": 100, "cap": 500, "donors": ["Ann"]`, at_thousand])
+    == "$600 more in gifts will win $500 from Bank."
+}
+
 test "the largest milestone doesn't overflow" {
   expect bank_line([doubling, `"bonus": 5, "at_donor": 9223372036854775807, "min_gift": 999999999`])
     == "No bonus is within reach."

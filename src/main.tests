@@ -6,7 +6,9 @@ import server/scenarios {
   CommandResult, HostProcess, becomes_true, main_host, read_file, remove_file, run_command,
   start_command, write_file,
 }
-import ./samples { appeal_text, gala_lines, gala_text, list_text, sponsor }
+import ./samples {
+  appeal_text, gala_lines, gala_text, list_text, sponsor, staff_gala_text, staff_lines, staff_match,
+}
 
 const arguments = "appeal.json pledges.csv --at 2027-01-08T20:00"
 
@@ -298,5 +300,71 @@ test "of two runs into one folder, one writes all the papers and one is refused"
       "{at_gala().replace("pledges.csv", "other.csv")} --statements out",
       busy: ["busy"],
     )
+  })
+}
+
+fn at_the_staff_gala(bank_offer: Str, lines: [Str], scene: fn()) {
+  after_the_gala(lines, () => {
+    write_file("appeal.json", staff_gala_text(bank_offer))
+    scene()
+  })
+}
+
+// Whether a line of the screen comes to have these words, however they're spaced.
+fn shows_words(program: HostProcess, words: Str) -> Bool {
+  becomes_true(3s, () => screen(program)
+    .lines()
+    .any(line => { " {line.words().list().join(" ")} ".contains(" {words} ") }))
+}
+
+test "a match that lists people pays on their gifts alone, within its other limits" with scenarios {
+  limits = `, "min_gift": 200, "cause": "Youth", "per_gift": 300`
+  (offer, totals, bill) = each(
+    (staff_match(), "$950 $1,375", "$600"),
+    (staff_match() + limits, "$750 $1,275", "$300"),
+    (staff_match(`"Cy Diaz", "cy  diaz"`), "$1,050 $975", "$300"),
+    (staff_match(`"Cy Diaz", "Ann Chen", "Di Fox"`), "$1,250 $1,075", "$600"),
+  )
+  at_the_staff_gala(offer, staff_lines, () => {
+    program = start_command(at_gala(), has_terminal: true)
+    expect shows_words(program, totals)
+    program.type_text("o")
+    expect shows_words(program, "Bank pays {bill}") and shows_words(program, "Dental pays $575")
+  })
+}
+
+test "the next gift is from someone who isn't listed" with scenarios {
+  at_the_staff_gala(staff_match(), staff_lines[..4], () => {
+    program = start_command(at_gala(), has_terminal: true)
+    expect shows_words(program, "$950 $525") and shows_words(program, "$250 left")
+    expect shows_words(program, "$100 → $150 $100 → $150")
+  })
+}
+
+test "a gift that's corrected to a listed person's draws the match in its turn" with scenarios {
+  at_the_staff_gala(staff_match(), staff_lines, () => {
+    program = start_command(at_gala(), has_terminal: true)
+    expect shows_words(program, "$950 $1,375")
+    program.type_text("p\x1b[H\x1b[B\r\x15Bo Reyes\rb")
+    expect shows_words(program, "$1,250 $1,075")
+    program.type_text("o")
+    expect shows_words(program, "Bank pays $600")
+  })
+}
+
+test "it doesn't start if donors is empty, names nobody or is on a bonus" with scenarios {
+  on_a_bonus = `"bonus": 400, "donors": ["Ann Chen", "Bo Reyes"], `
+  (offer, reason) = each(
+    (staff_match(""), "donors needs at least one name"),
+    (staff_match(`"Ann Chen", " "`), `donors can't have " ", which is blank or anonymous`),
+    (staff_match(`"anon"`), `donors can't have "anon", which is blank or anonymous`),
+    (on_a_bonus + `"at_donor": 2`, "a bonus can't have donors"),
+    (on_a_bonus + `"at_total": 500`, "a bonus can't have donors"),
+  )
+  at_the_staff_gala(offer, staff_lines, () => {
+    expect run_command(at_gala()) == CommandResult {
+      exit_code: 1,
+      stderr: "thermometer: appeal.json: Bank, offer 1: {reason}\n",
+    }
   })
 }

@@ -43,6 +43,10 @@ pub fn gala_text(bank_cap: Int = 1_000) -> Text {
     `"percent": 50, "cap": 100, "cause": "Youth"`,
     `"bonus": 250, "at_total": 5000`,
   ])
+  gala_with(bank, dental)
+}
+
+fn gala_with(bank: Str, dental: Str) -> Text {
   causes = `[{"name": "Roof", "goal": 5000}, {"name": "Youth", "goal": 2000}]`
   `{"title": "Gala", "date": "2027-03-06", "causes": `
     + causes
@@ -63,3 +67,20 @@ pub fn gala(lines: [Str] = gala_lines, bank_cap: Int = 1_000) -> Night {
   rows = pledge_list.rows(list_text(lines))
   Night.new(Appeal.parse(gala_text(bank_cap)), rows, at("2027-03-06 22:00"))
 }
+
+// Bank's offer on the night that's used to test a match for a sponsor's own people.
+pub fn staff_match(names: Str = `"Ann Chen", "Bo Reyes"`) -> Text {
+  `"percent": 100, "cap": 600, "donors": [` + names + "]"
+}
+
+pub fn staff_gala_text(bank_offer: Str) -> Text {
+  gala_with(sponsor("Bank", [bank_offer]), sponsor("Dental", [`"percent": 50, "cap": 1000`]))
+}
+
+pub const staff_lines: [Str] = [
+  "19:00,Ann Chen,200,Roof",
+  "19:10,Cy Diaz,300,Roof",
+  "19:20,bo  REYES,150,Youth",
+  "19:30,Anon,100,Youth",
+  "19:40,ann chen,400,Youth",
+]
