@@ -85,7 +85,8 @@ exits. It needs no terminal.
 - **`sponsor-1.txt`, `sponsor-2.txt` and so on** are the sponsors' statements, in the appeal's order.
   Each has the bill, how much of it goes to each cause, and each gift that an offer paid on, by its
   row. A payment that was cut short says what set it: the limit per gift, the offer's cap or the
-  sponsor's cap. A statement names no donor and no other sponsor, so it can be sent as it is.
+  sponsor's cap. A statement names no donor and no other sponsor, so it can be sent as it is. Where
+  the screen says "Doubles gifts by Ann Chen or Bo Reyes", it says "by 2 listed people".
 - **`causes.csv`** has each cause's goal, and what was given, sponsored and raised.
 - **`donors.csv`** has each donor's rows, and their own money in all and for each cause. Each
   anonymous gift has a row of its own.

@@ -194,6 +194,14 @@ test "the largest ask, and an offer's last minutes, are shown in full" {
   expect in_all_turns(night, 10_000).contains(each("$10,000 → $12,830.50", "9:59"))
 }
 
+test "long names wrap, and leave an offer's figures whole" {
+  names = `"Maria-Theresa Featherstonehaugh-Cholmondeley", "Bartholomew\nOluwaseun Adeyemi Jr"`
+  offer = samples.staff_match(names) + `, "min_gift": 250, "per_gift": 500, "until": "21:00"`
+  screens = in_all_turns(three_causes(30_000, offer, []), 100)
+  expect screens.contains(each("Maria-Theresa", "Jr", "$250+", "$500", "$600 left", "21:00"))
+  expect not screens.contains("…")
+}
+
 test "no figure is cut short or runs into the next, whatever the amounts" (
   goal: Amount,
   given: Amount,

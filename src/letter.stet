@@ -23,8 +23,9 @@ pub fn text(made: Statement, current: Night) -> Text {
 
   for index, item in made.items {
     progress = made.account.offers[index]
+    terms = wording.full_terms(progress.offer, plan, :counted)
     add_line(edit letter, "")
-    add_line(edit letter, "{wording.full_terms(progress.offer, plan)}: paid {dollars(item.paid)}")
+    add_line(edit letter, "{terms}: paid {dollars(item.paid)}")
     for line in item.lines { add_line(edit letter, "  {payment(line, current)}") }
     if how_far(progress) is some(reached) { add_line(edit letter, "  Not reached: {reached}") }
   }

@@ -1,6 +1,6 @@
 import ./model { SmallRow, SmallSponsor, appeal_of, rows_of }
 import ./roster { Roster }
-import ./samples { gala, night_of, sponsor }
+import ./samples { gala, night_of, sponsor, staff_lines, staff_match }
 import ./wall_time { WallTime }
 
 fn letter_to(index: Size, current: Night) -> List<Text> {
@@ -86,6 +86,19 @@ test "a line has the row that the pledges page shows, and the gift's own date" {
   current = night_of([doubling], [",,,", "00:30:05,Ann,5,roof"], "01:00")
   expect current.pledges[0].row.number == 3
   expect letter_to(0, current).last() == "  Row 3, 2027-01-09 00:30:05, Roof, gift of $5: paid $5"
+}
+
+test "a statement says that a match is for listed people, and names none of them" {
+  expect letter_to(0, night_of([sponsor("Bank", [staff_match()])], staff_lines))[3..] == [
+    "Bank pays $600",
+    "  $200 to Roof",
+    "  $400 to Youth",
+    "",
+    "Doubles gifts by 2 listed people: paid $600",
+    "  Row 2, 2027-01-08 19:00, Roof, gift of $200: paid $200",
+    "  Row 4, 2027-01-08 19:20, Youth, gift of $150: paid $150",
+    "  Row 6, 2027-01-08 19:40, Youth, gift of $400: paid $250 (offer's cap)",
+  ]
 }
 
 test "a name can't add a line to a statement" {

@@ -333,6 +333,15 @@ test "a match that lists people pays on their gifts alone, within its other limi
   })
 }
 
+test "the board and the offers page say whose gifts a match covers" with scenarios {
+  at_the_staff_gala(staff_match(), staff_lines, () => {
+    program = start_command(at_gala(), has_terminal: true)
+    expect shows_words(program, "Doubles gifts by Ann Chen") and shows_words(program, "Bo Reyes")
+    program.type_text("o")
+    expect shows_words(program, "Doubles gifts by Ann Chen or Bo Reyes")
+  })
+}
+
 test "the next gift is from someone who isn't listed" with scenarios {
   at_the_staff_gala(staff_match(), staff_lines[..4], () => {
     program = start_command(at_gala(), has_terminal: true)

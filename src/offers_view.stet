@@ -30,7 +30,7 @@ pub fn brief(sponsor: Account, index: Size, plan: Appeal, now: WallTime) {
   (status, style) = status_of(sponsor, index, plan, now)
   ui.column(style: Style { dim: is_over }, () => {
     ui.label(sponsor.name, style: Style { bold: true })
-    ui.text(wording.headline(progress.offer, plan))
+    ui.text(wording.headline(progress.offer, plan, :named))
     ui.text(status, style: style)
   })
 }
@@ -43,7 +43,7 @@ pub fn brief_rows(
   now: WallTime,
   columns: Size,
 ) -> Int {
-  headline = wording.headline(sponsor.offers[index].offer, plan)
+  headline = wording.headline(sponsor.offers[index].offer, plan, :named)
   (status, _) = status_of(sponsor, index, plan, now)
   1 + tui.wrap([Run { text: "{headline}\n{status}" }], columns).size
 }
@@ -60,7 +60,7 @@ fn statement(sponsor: Account, plan: Appeal, now: WallTime) {
   ui.text(wording.bill(sponsor), style: Style { bold: true })
   for index, progress in sponsor.offers {
     ui.row(gap: 2, padding: (2, 0), () => {
-      ui.text(wording.full_terms(progress.offer, plan), width: :fill)
+      ui.text(wording.full_terms(progress.offer, plan, :named), width: :fill)
       (status, style) = status_of(sponsor, index, plan, now)
       ui.label(status, style: style)
     })

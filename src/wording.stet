@@ -3,6 +3,7 @@ import ./account { Account, Progress }
 import ./appeal { Appeal }
 import ./money { dollars }
 import ./offer { Offer, Scope }
+import ./roster { Roster }
 import ./wall_time { WallTime }
 
 // A start or an end is counted down for this long.
@@ -28,8 +29,24 @@ pub fn conditions(scope: Scope, plan: Appeal) -> Text {
   text
 }
 
-pub fn headline(terms: Offer, plan: Appeal) -> Text {
-  which = conditions(terms.scope, plan)
+// How to speak of the people that a match lists. They're donors, whom a statement mustn't name.
+pub type People = named | counted
+
+fn whose(roster: Roster, people: People) -> Text {
+  if people is :counted {
+    return roster.names.size.with_noun("listed person", "listed people")
+  }
+
+  match roster.names {
+    [only] => only
+    [first, second] => "{first} or {second}"
+    else => "{roster.names[0]} or {(roster.names.size - 1).with_commas()} others"
+  }
+}
+
+pub fn headline(terms: Offer, plan: Appeal, people: People) -> Text {
+  var which = conditions(terms.scope, plan)
+  if terms.scope.donors is some(roster) { which += " by {whose(roster, people)}" }
   match terms.reward {
     :share(percent, per_gift) => {
       verb: Text = match percent {
@@ -46,8 +63,8 @@ pub fn headline(terms: Offer, plan: Appeal) -> Text {
   }
 }
 
-pub fn full_terms(terms: Offer, plan: Appeal) -> Text {
-  var text = headline(terms, plan)
+pub fn full_terms(terms: Offer, plan: Appeal, people: People) -> Text {
+  var text = headline(terms, plan, people)
   if terms.scope.from is some(start) { text += ", from {start.written(plan.date)}" }
   if terms.scope.until is some(end) { text += ", until {end.written(plan.date)}" }
   text

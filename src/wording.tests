@@ -1,4 +1,4 @@
-import ./samples { at, night_of, sponsor }
+import ./samples { at, night_of, sponsor, staff_match }
 
 expect [1, 2, 3, 4, 11, 22, 113, 1_000].map(ordinal).join(" ")
   == "1st 2nd 3rd 4th 11th 22nd 113th 1,000th"
@@ -19,7 +19,37 @@ test "every term of an offer is put into words" {
     (`"bonus": 9, "at_total": 100, "cause": "Youth"`, "$9 at $100 in gifts to Youth"),
   )
   plan = night_of([sponsor("Bank", [fields])], []).appeal
-  expect full_terms(plan.sponsors[0].offers[0], plan) == words
+  expect full_terms(plan.sponsors[0].offers[0], plan, each(People.all)) == words
+}
+
+fn terms_of(fields: Str, people: People) -> Text {
+  plan = night_of([sponsor("Bank", [fields])], []).appeal
+  full_terms(plan.sponsors[0].offers[0], plan, people)
+}
+
+test "a match that lists people names them, or else counts them" {
+  (names, named, counted) = each(
+    (`"Ann Chen"`, "Ann Chen", "1 listed person"),
+    (`"Cy Diaz", "cy  diaz"`, "Cy Diaz", "1 listed person"),
+    (`"Ann Chen", "Bo Reyes"`, "Ann Chen or Bo Reyes", "2 listed people"),
+    (`"bo REYES", "Ann Chen", "Bo Reyes"`, "bo REYES or Ann Chen", "2 listed people"),
+    (`"Cy Diaz", "Ann Chen", "Di Fox"`, "Cy Diaz or 2 others", "3 listed people"),
+  )
+  expect terms_of(staff_match(names), :named) == "Doubles gifts by {named}"
+  expect terms_of(staff_match(names), :counted) == "Doubles gifts by {counted}"
+}
+
+test "a long list is counted with commas" {
+  offer = staff_match(List.filled_by(5_000, n => "\"Staff {n + 1}\"").join(", "))
+  expect terms_of(offer, :named) == "Doubles gifts by Staff 1 or 4,999 others"
+  expect terms_of(offer, :counted) == "Doubles gifts by 5,000 listed people"
+}
+
+test "the people come after the minimum and the cause" {
+  offer = staff_match() + `, "min_gift": 200, "cause": "Youth", "per_gift": 300`
+  words = "Doubles gifts of $200+ to Youth by Ann Chen or Bo Reyes, adding up to $300 each"
+  expect terms_of(offer, :named) == words
+  expect terms_of(offer + `, "until": "21:00"`, :named) == "{words}, until 21:00"
 }
 
 fn statuses(offers: [Str], cap: Str, clock: Str) -> List<Text> {
