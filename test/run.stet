@@ -1,6 +1,6 @@
 // Types into the built program, PROGRAM, on a terminal of its own, and checks what it draws. The
 // night is far larger than a real one, with 100,000 pledges and 20 offers. Then it has the program
-// write the statements.
+// write the statements. A second night as large has a match that lists 5,000 people.
 import exec
 import io
 import net
@@ -43,7 +43,8 @@ fn check_statements() {
   }
 }
 
-fn main() {
+// Starts the program, lets `scene` use its terminal, and quits it.
+fn with_display<E>(scene: fn(net.Conn) fails E) {
   program = settings.program("PROGRAM") else panic("PROGRAM isn't set")
   options = exec.Start {
     input: :terminal,
@@ -53,26 +54,61 @@ fn main() {
     input_permit: exec.any_input(),
   }
 
-  write_large_night()
   :started(child) =
     exec.start("{program} appeal.json pledges.csv", options) else panic("it didn't start")
   terminal = Exec.stream(child, :input) else panic("it has no terminal")
-  var screen = tui.Pane.new(80, 24, 0)
-  wait_for(terminal, edit screen, "$1,010,000 raised")
-  wait_for(terminal, edit screen, "2 new donors will win $7 from Sponsor 0.")
-
-  // One pledge comes from another program, and one is typed here and then withdrawn.
-  io.append_lines("pledges.csv", "19:30,Ann,20,Roof\n")
-  wait_for(terminal, edit screen, "$1,010,020 raised")
-  terminal.add("aBo\r5\r".bytes)
-  wait_for(terminal, edit screen, "$1,010,032 raised")
-  terminal.add("p\r\t\x7f0\rb".bytes)
-  wait_for(terminal, edit screen, "1 new donor will win $7 from Sponsor 0.")
+  scene(terminal)
   terminal.add("q".bytes)
 
   // Read to the end, since it can't end while the terminal's buffer is full.
   while tasks.limit_waits(60s, () => terminal.next()) is not none {}
   if not exec.wait_for_end(child) is :exited(0) { panic("it didn't end cleanly") }
+}
+
+fn write_staff_night() {
+  names = List.filled_by(5_000, n => "\"Staff {n + 1}\"").join(", ")
+  bank = `{"name": "Bank", "offers": [{"percent": 100, "cap": 9000, "donors": [` + names + "]}]}"
+  dental = `{"name": "Dental", "offers": [{"percent": 50, "cap": 1000}]}`
+  causes = `[{"name": "Roof", "goal": 5000}, {"name": "Youth", "goal": 2000}]`
+  head = `{"title": "Gala", "date": "2020-01-08", "causes": ` + causes
+  io.save("appeal.json", head + `, "sponsors": [` + "{bank}, {dental}]}")
+
+  rows = List.filled_by(100_000, n => "19:00,Staff {n + 1},1,Roof\n")
+  io.save("pledges.csv", "time,donor,amount,cause\n" + rows.join(""))
+}
+
+fn check_staff_night() {
+  write_staff_night()
+  started = Clock.monotonic()
+  with_display(terminal => {
+    var screen = tui.Pane.new(80, 24, 0)
+    wait_for(terminal, edit screen, "$106,000 raised")
+    waited = Clock.monotonic() - started
+    if waited > 2s { panic("the board took {waited} to appear") }
+
+    wait_for(terminal, edit screen, "2120% of $5,000")
+    terminal.add("o".bytes)
+    wait_for(terminal, edit screen, "Doubles gifts by Staff 1 or 4,999 others")
+    wait_for(terminal, edit screen, "$4,000 left")
+  })
+}
+
+fn main() {
+  write_large_night()
+  with_display(terminal => {
+    var screen = tui.Pane.new(80, 24, 0)
+    wait_for(terminal, edit screen, "$1,010,000 raised")
+    wait_for(terminal, edit screen, "2 new donors will win $7 from Sponsor 0.")
+
+    // One pledge comes from another program, and one is typed here and then withdrawn.
+    io.append_lines("pledges.csv", "19:30,Ann,20,Roof\n")
+    wait_for(terminal, edit screen, "$1,010,020 raised")
+    terminal.add("aBo\r5\r".bytes)
+    wait_for(terminal, edit screen, "$1,010,032 raised")
+    terminal.add("p\r\t\x7f0\rb".bytes)
+    wait_for(terminal, edit screen, "1 new donor will win $7 from Sponsor 0.")
+  })
 
   check_statements()
+  check_staff_night()
 }
