@@ -74,7 +74,7 @@ fn Progress.due_for_each(self, gift: Gift, count: Int) -> Money {
 }
 
 spec fn Progress.has_counted(self, gift: Gift, before: Progress) -> Bool {
-  @offer == before.offer
+  identical(@offer, before.offer)
     and before.paid <= @paid <= before.paid + before.due_for(gift)
     and @given
       == (if covers(@offer.scope, gift) { before.given + gift.amount } else { before.given })
@@ -130,7 +130,7 @@ pub type Account {
 // has paid all that it has earned, unless the sponsor's cap is spent.
 pub spec fn Account.follows(self, sponsor: Sponsor, gifts: [Gift]) -> Bool {
   @cap == sponsor.cap and @offers.size == sponsor.offers.size and every index, progress in @offers {
-    progress.offer == sponsor.offers[index]
+    identical(progress.offer, sponsor.offers[index])
       and progress.follows(gifts)
       and progress.paid.units <= earned(progress.offer, gifts)
       and (progress.paid.units == earned(progress.offer, gifts) or @is_spent())

@@ -72,7 +72,7 @@ spec fn Chance.describes(self, sponsor: Account, index: Int, now: WallTime) -> B
   @sponsor == sponsor.name
     and not progress.is_won()
     and not scope.has_expired(now)
-    and @scope == Scope { ..scope, cause: scope.cause else @scope.cause }
+    and identical(@scope, Scope { ..scope, cause: scope.cause else @scope.cause })
     and @assured.units == assured_cents(sponsor, progress)
     and match (progress.offer.reward, @need) {
       (:bonus(:donors(count)), :donors(more)) => progress.donors.count + more == count

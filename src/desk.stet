@@ -39,7 +39,7 @@ pub type Desk {
   claim @night.value.is_current(@now)
   claim @appeal_file.text is some(text)
     and Appeal.parse(text.value) returns plan
-    and plan == @night.value.appeal
+    and identical(plan, @night.value.appeal)
   claim @list_file.text is some(text)
     and pledge_list.rows(text.value) returns rows
     and rows == @night.value.rows()

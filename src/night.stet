@@ -7,7 +7,7 @@ import ./money { Amount, Money, parse_dollars }
 import ./offer { CauseId, Offer, Scope, Sponsor }
 import ./pledge_list { Cells, Row }
 import ./problem { Problem }
-import ./promise { covered_donors, earned, owed, unlocks }
+import ./promise { covered_donors, earned, is_listed, owed, unlocks }
 import ./roster { donor_key }
 import ./tally { Tally, cause_rises_by_gift, previews_what_is_owed, same_gifts_give_same_totals }
 import ./wall_time { WallTime }
@@ -90,7 +90,7 @@ spec fn pledged_in(row: Row, plan: Appeal) -> Gift? {
 pub spec fn Night.rows(self) -> [Row] { @pledges.map(pledge => pledge.row) }
 
 pub fn Night.new(take plan: Appeal, rows: [Row], now: WallTime) -> Night {
-  claim result.appeal == plan and result.rows() == rows and result.is_current(now)
+  claim identical(result.appeal, plan) and result.rows() == rows and result.is_current(now)
 
   pledges = rows.map(row => Pledge { row, standing: standing_of(row, plan, now) })
   arrivals = arrivals_of(pledges)

@@ -27,7 +27,8 @@ pub proof fn asked_gifts_win(
 ) {
   require before.follows(sponsor, earlier), after.follows(sponsor, all)
   require is_permutation(all, earlier + later)
-  require index < before.offers.size, Chance.of(before, index, cause_count, now) == asked
+  require index < before.offers.size
+  require Chance.of(before, index, cause_count, now) is some(found) and identical(found, asked)
   require asked.is_met(sponsor.offers[index], earlier, later, all)
 
   claim before.offers[index].paid == 0 and after.offers[index].paid >= asked.assured

@@ -14,7 +14,7 @@ proof fn middle_splits_sorted(amounts: [Amount], middle: Int) {
 // **Correcting a pledge gives the same totals as entering it correctly.** Two nights whose lists
 // read the same have the same totals, however each came about.
 pub proof fn corrections_leave_no_trace(corrected: Night, careful: Night, now: WallTime) {
-  require corrected.appeal == careful.appeal
+  require identical(corrected.appeal, careful.appeal)
   require corrected.is_current(now), careful.is_current(now)
   require corrected.pledges.size == careful.pledges.size
   require every index, pledge in corrected.pledges {
@@ -39,15 +39,16 @@ pub proof fn corrections_leave_no_trace(corrected: Night, careful: Night, now: W
 }
 
 // **The next gift becomes what the board said.** If a new donor's pledge is added to the list now,
-// it's counted last, and its cause rises by just what was previewed.
+// it's counted last, and its cause rises by just what was previewed, unless a match lists them.
 pub proof fn preview_comes_true(before: Night, after: Night, next: Gift, now: WallTime) {
-  require before.is_current(now), after.appeal == before.appeal
+  require before.is_current(now), identical(after.appeal, before.appeal)
   require after.pledges.size == before.pledges.size + 1
   require after.pledges[..before.pledges.size] == before.pledges
   require after.pledges[before.pledges.size].standing == :counted(next)
   require next.at == now, next.cause < before.appeal.causes.size
   require next.donor is none
     or every arrival in before.arrivals { arrival.gift.donor != next.donor }
+  require is_unlisted(before.appeal.sponsors, next)
 
   claim after.tally.funds[next.cause].total().units
     == before.tally.funds[next.cause].total().units
@@ -66,13 +67,21 @@ pub proof fn preview_comes_true(before: Night, after: Night, next: Gift, now: Wa
   cause_rises_by_gift(before.tally, after.tally, before.appeal, gifts, next)
 }
 
+spec fn is_unlisted(sponsors: [Sponsor], next: Gift) -> Bool {
+  every sponsor in sponsors {
+    every offer in sponsor.offers { not is_listed(offer.scope, next) }
+  }
+}
+
 proof fn new_name_changes_nothing(sponsors: [Sponsor], gifts: [Gift], next: Gift) {
   require next.donor is none or every given in gifts { given.donor != next.donor }
+  require is_unlisted(sponsors, next)
 
   claim unlocks(sponsors, gifts, next) == unlocks(sponsors, gifts, Gift { ..next, donor: none })
 
   unnamed = Gift { ..next, donor: none }
   prove every offer: Offer {
-    earned(offer, gifts + [next]) == earned(offer, gifts + [unnamed])
+    is_listed(offer.scope, next)
+      or earned(offer, gifts + [next]) == earned(offer, gifts + [unnamed])
   }
 }
