@@ -125,13 +125,15 @@ and any list:
 - No offer pays beyond its cap, and no sponsor beyond theirs.
 - Within those caps, each sponsor pays all that they promised, to the cent, and each gift unlocks
   just what it adds to their bills. That's the amount that goes with it in "and unlocked $X".
+- That includes a match with `donors`: a listed person's gift gets it, within its limits, and it pays
+  nothing on any other gift. Reading the names, and which spellings are one person, is only tested.
 - A cause holds its own gifts and what they unlock, and nothing else.
 - Matching money is never matched, and never counts toward a bonus.
 - Two lists whose rows read the same give the same totals, so a corrected mistake leaves no trace.
   The totals are always those for the text that was last read successfully from each file, and for
   the time of the last refresh. Writing the correction to the file is only tested.
 - If a new donor's pledge is the next one, at the same second, its cause rises by just what the board
-  previewed.
+  previewed. If a match lists that donor, it may rise by more, but never by less.
 - Once the gifts that the host asks for have come, the bonus has paid at least its assured part,
   whatever other pledges are entered afterwards and whatever times those carry. That part is what
   the sponsor's cap would leave if all their other offers paid in full, so it may be nothing. A
@@ -165,10 +167,12 @@ and any list:
   has which rows. These are compared with separate models on generated nights.
 - That the papers are made from the board's gifts, and have the proved figures in the right places.
 - That a statement names no donor and no other sponsor. On generated nights, it has to stay the same
-  when the donors are renamed and other sponsors are added.
+  when the donors are renamed, in a match's `donors` too, and other sponsors are added.
+- The words that say whose gifts a match covers, and that a faulty `donors` is refused.
 - That the folder appears whole or not at all, and that one that exists is left alone. A kill, a power
   cut, a disk fault and a second run are simulated at each file operation.
 - Reading both files, including amounts, times and which names are one donor, and all drawing and
-  keys. The built program is run on 100,000 pledges.
+  keys. The built program is run on 100,000 pledges, and with 5,000 people listed, its board has to
+  appear within two seconds.
 
 Overflow, and that a gift's cause is one of the appeal's, are checked as the program runs.

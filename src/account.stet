@@ -193,6 +193,13 @@ pub fn Account.add(edit self, gift: Gift) -> Money {
   claim result.units == (old self).cents_due(gift)
   claim @has_counted(gift, old self)
 
+  // **A match that lists people pays nothing on anyone else's gift, or on an anonymous one.**
+  claim every index, progress in @offers {
+    if progress.offer.scope.donors is some(roster) and progress.paid != (old @offers)[index].paid {
+      gift.donor is some(key) and roster.keys.has(key)
+    }
+  }
+
   before = @paid
   for index in 0..@offers.size {
     invariant @paid

@@ -39,7 +39,8 @@ pub proof fn corrections_leave_no_trace(corrected: Night, careful: Night, now: W
 }
 
 // **The next gift becomes what the board said.** If a new donor's pledge is added to the list now,
-// it's counted last, and its cause rises by just what was previewed, unless a match lists them.
+// it's counted last, and its cause rises by just what was previewed. If a match lists them, it may
+// rise by more, but never by less.
 pub proof fn preview_comes_true(before: Night, after: Night, next: Gift, now: WallTime) {
   require before.is_current(now), identical(after.appeal, before.appeal)
   require after.pledges.size == before.pledges.size + 1
@@ -48,11 +49,13 @@ pub proof fn preview_comes_true(before: Night, after: Night, next: Gift, now: Wa
   require next.at == now, next.cause < before.appeal.causes.size
   require next.donor is none
     or every arrival in before.arrivals { arrival.gift.donor != next.donor }
-  require is_unlisted(before.appeal.sponsors, next)
 
-  claim after.tally.funds[next.cause].total().units
-    == before.tally.funds[next.cause].total().units
-      + before.preview(next.amount, next.cause, now).units
+  spec rise =
+    after.tally.funds[next.cause].total().units - before.tally.funds[next.cause].total().units
+  claim rise >= before.preview(next.amount, next.cause, now).units
+  claim if is_unlisted(before.appeal.sponsors, next) {
+    rise == before.preview(next.amount, next.cause, now).units
+  }
 
   gifts = gifts_of(before.arrivals)
   unnamed = Gift { ..next, donor: none }
@@ -63,7 +66,7 @@ pub proof fn preview_comes_true(before: Night, after: Night, next: Gift, now: Wa
   )
   prove gifts_of(after.arrivals) == gifts + [next]
   previews_what_is_owed(before.tally, before.appeal, gifts, unnamed)
-  new_name_changes_nothing(before.appeal.sponsors, gifts, next)
+  new_name_loses_nothing(before.appeal.sponsors, gifts, next)
   cause_rises_by_gift(before.tally, after.tally, before.appeal, gifts, next)
 }
 
@@ -73,13 +76,19 @@ spec fn is_unlisted(sponsors: [Sponsor], next: Gift) -> Bool {
   }
 }
 
-proof fn new_name_changes_nothing(sponsors: [Sponsor], gifts: [Gift], next: Gift) {
+proof fn new_name_loses_nothing(sponsors: [Sponsor], gifts: [Gift], next: Gift) {
   require next.donor is none or every given in gifts { given.donor != next.donor }
-  require is_unlisted(sponsors, next)
 
-  claim unlocks(sponsors, gifts, next) == unlocks(sponsors, gifts, Gift { ..next, donor: none })
+  spec unnamed = Gift { ..next, donor: none }
+  claim unlocks(sponsors, gifts, next) >= unlocks(sponsors, gifts, unnamed)
+  claim if is_unlisted(sponsors, next) {
+    unlocks(sponsors, gifts, next) == unlocks(sponsors, gifts, unnamed)
+  }
 
-  unnamed = Gift { ..next, donor: none }
+  prove every offer: Offer {
+    earned(offer, gifts + [next]) >= earned(offer, gifts + [unnamed])
+  }
+
   prove every offer: Offer {
     is_listed(offer.scope, next)
       or earned(offer, gifts + [next]) == earned(offer, gifts + [unnamed])
