@@ -31,6 +31,7 @@ proof fn tally_follows_one_more(
     follows_one_more(before.accounts[at], account, appeal.sponsors[at], gifts, gift)
   }
 
+  // What the gift unlocks goes to its own cause, and to no other.
   prove every cause, fund in after.funds {
     fund.matched.units == unlocked_for(cause, all, after.unlocked)
   } by {
