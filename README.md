@@ -116,37 +116,40 @@ The folder appears whole or not at all. A run that's stopped may leave a hidden 
 
 ## What's proved
 
-The proofs begin once the offers and each row's cells have been read, and end at the figures that
-are handed to the screen or the papers. `src/promise.stet` defines what sponsors owe. For any offers
-and any list:
+The proofs cover the sums, from the offers and pledges as they were read to the figures that are
+handed to the screen or the papers. Reading the files is only tested: finding each row, what its
+cells mean, whether it has a mistake, and which spellings are one person. So a pledge that's missed
+or misread there gives wrong totals, and no proof notices. `src/promise.stet` defines what sponsors
+owe. For any offers and any list:
 
-- The gifts that are counted are just the sound pledges whose time has come, each once, in order of
-  time and then of the list. The number of donors and the median gift are those of these gifts.
+- Each pledge whose time has come is counted once, in order of time and then of the list, unless it's
+  withdrawn or marked to fix. Nothing else is counted. The number of donors and the median gift come
+  from those same gifts.
 - No offer pays beyond its cap, and no sponsor beyond theirs.
 - Within those caps, each sponsor pays all that they promised, to the cent, and each gift unlocks
-  just what it adds to their bills. That's the amount that goes with it in "and unlocked $X".
-- That includes a match with `donors`: a listed person's gift gets it, within its limits, and it pays
-  nothing on any other gift. Reading the names, and which spellings are one person, is only tested.
+  just what it adds to their bills. The board shows that amount as "and unlocked $X".
+- A match with `donors` pays on a listed person's gift, within its limits, and on no other gift.
 - A cause holds its own gifts and what they unlock, and nothing else.
 - Matching money is never matched, and never counts toward a bonus.
 - Two lists whose rows read the same give the same totals, so a corrected mistake leaves no trace.
-  The totals are always those for the text that was last read successfully from each file, and for
-  the time of the last refresh. Writing the correction to the file is only tested.
+  Writing the correction to the file is only tested.
+- The totals are those for the version of each file that the program last took in, and for the time
+  when it last looked. That it notices when a file changes is only tested.
 - If a new donor's pledge is the next one, at the same second, its cause rises by just what the board
   previewed. If a match lists that donor, it may rise by more, but never by less.
-- Once the gifts that the host asks for have come, the bonus has paid at least its assured part,
-  whatever other pledges are entered afterwards and whatever times those carry. That part is what
-  the sponsor's cap would leave if all their other offers paid in full, so it may be nothing. A
-  correction or a change to the offers can still alter what's needed. It's only tested that the line
-  says "will win" when that part is the whole prize, and "up to" when it's some.
-- The level that's worked out for a thermometer reaches the top only at the goal.
+- The gifts that the host asks for reach the bonus, whatever other pledges are entered afterwards and
+  whatever times those carry. It then pays in full, unless the sponsor's cap runs out. Even then, it
+  pays at least what that cap would leave if their other offers all paid in full, which may be
+  nothing. A correction or a change to the offers can still alter what's needed. The words of the
+  host's line, such as "will win" or "up to", are only tested.
+- A thermometer's level reaches the top only at the goal.
 - A statement's bill is what the sponsor promised for the gifts that it's made from. Its lines, its
   offers and its causes each add up to that, and each cause has just what its own gifts drew.
 - For each cause, statements that are made from the board's gifts add up to the board's money from
   sponsors. The donors' amounts add up to its money from donors, and there are as many donors as the
   board counts.
-- The papers aren't written while a pledge is marked to fix or dated later. `--statements` writes to
-  files only through the library that makes a new folder.
+- The papers aren't written while a pledge is marked to fix or dated later.
+- `--statements` writes no files except to make its folder.
 
 ## What's only tested
 
@@ -155,7 +158,7 @@ and any list:
   more than $0. Which bonus is nearest is tested on examples.
 - That the line's words come true on generated nights, with pledges that are entered late.
 - Which of a sponsor's offers is cut short when their cap runs out.
-- That a row with a mistake is marked to fix. It's proved only that it isn't counted.
+- That a row with a mistake is marked to fix, and so isn't counted.
 - That the board puts each figure and thermometer under the right cause. Its totals, previews and
   latest gifts are compared with a separate model on generated lists, and generated amounts have to
   fit at 80 by 24.
