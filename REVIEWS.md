@@ -83,3 +83,74 @@ others.
    later".
 8. **A sponsor's match can spend their cap before their bonus is reached.** With a cap of $600 and one
    matched gift of $600, the $400 bonus paid $0.
+
+## 2027-01-08, of ab63a08
+
+A second look at the same code, where the first didn't go. One more bug was found, which needs unlucky
+timing. The bug and the gaps above still stand.
+
+Tried on the built program, with nothing wrong but what's listed below:
+
+- 3,000 generated nights across midnight, with ties, every kind of limit and shuffled columns. Each
+  statement line's row and payment, each cause's money and the number of donors agreed with a separate
+  model.
+- Adding and correcting in lists with CR or mixed line ends, blank rows and notes of several lines.
+- Odd numbers in the appeal, the years 0 and 9999, five settings of the time zone, and very long rows.
+- An offer that starts and ends, and an appeal that changes, while a form is open. Scrolling through
+  30 sponsors, resizing from 1 by 1 to 500 by 200, and closing the terminal.
+- `--statements` from pipes, into odd folder names and through a link, and on its own output.
+- Signals during a save, and other programs that open and lock the list in different ways.
+
+### Bug: stopping the program during a save loses another program's pledge
+
+Bank's one offer is `{ "percent": 100, "cap": 600 }`, and the list has 300 pledges of $100 to Roof.
+
+1. A volunteer enters Cy, 300 and Roof, and presses Enter.
+2. During that save, another program adds `19:30,Web,500,Roof` just as README.md says. It opens the
+   list to append, waits for `flock`, writes and closes it, all without an error. To time this, open
+   the list as soon as a hidden file appears beside it.
+3. Straight after that, the volunteer's program gets SIGTERM, or SIGHUP as when its window is closed.
+
+- Right: the list has both Cy's line and Web's, as it does without step 3. No pledge is lost (rule 7),
+  and README.md's "Limits" has no such exception. It says that this is tested even for a crash.
+- Seen: the list has Cy's line, and Web's $500 is gone. The program exits with 143 or 129 and prints
+  nothing about it. That happened in 3 runs of 3 for each signal, and for SIGKILL too.
+
+It also happens without timing the other program. With one that adds a line every 20 ms, a SIGTERM
+about 50 ms after Enter lost a line in 2 runs of 6. None was lost with no signal, or with one 300 ms
+after Enter. On a list of 100,000 pledges, that later signal lost a line in 1 run of 6.
+
+### For the owner to decide
+
+Each of these was seen, and could hurt a user. They go on from the eight above. The first six lose a
+pledge or misplace money with no warning.
+
+9. **A 12-hour time counts as the morning.** Bank doubles gifts until 21:00, up to $600, and Ann gave
+   $600 to Roof at 20:00. Bo's $500 to Youth, entered as `10:15` for 22:15, went ahead of her and drew
+   $500 of a match that had ended. Roof got $100 of its $600. Should a time that's hours before the
+   other pledges be pointed out?
+10. **A program that retries for the lock loses its line.** One that opened the list during a save, and
+    tried `flock` every quarter of a second, lost its line in 3 runs of 3. NOTES.md allows it a tenth of
+    a second, but README.md's advice and its "Limits" don't mention that.
+11. **A program that keeps the list open, but not to append, writes over a volunteer's pledge.** It
+    opened the list and went to its end, Cy's $300 was saved, and its next line took the place of Cy's.
+    README.md says that pledges can be added meanwhile, and doesn't ask for append mode.
+12. **In a wide list, a missing line end hides the next pledge.** Under
+    `time,donor,amount,cause,table,phone,email,note`, the list ended with `19:00,Ann,100,Roof,4` and no
+    line end. With `19:01,Bo,200,Roof` appended, the row still fits the headings, so it's taken as
+    written. The papers left Bo out, and the exit code was 0.
+13. **A list with a hard link splits in two.** After a correction under one name, a volunteer who used
+    the other name had the old amount, and their next pledge reached only their own copy.
+14. **A list that's been moved starts again from nothing.** Another volunteer's start created an empty
+    one, and the running board then showed "$0 raised" with no warning. The moved file was unharmed.
+15. **A bonus that's "Out of reach" can be won by ordinary gifts.** Bank's cap is $500. It doubles gifts
+    of $250+, and gives $500 at the 100th donor and $500 at $600 in gifts. That last was "Out of reach",
+    and the host asked for 100 donors, but three gifts of $200 won it. NOTES.md says that only the
+    smallest gifts and one large one are tried.
+16. **Of the bonuses that haven't started, the host names the soonest,** though NOTES.md says that the
+    nearest needs the least money. It named $100 for $50,000 in gifts from 20:30, and not $900 for one
+    donor from 20:31. Either may be wanted, but the two should agree.
+17. **`Anon.` and `Anonymous donor` are each one person.** Two gifts under each made two donors and not
+    four, which would delay a bonus at the hundredth donor.
+18. **Two thermometers can have the same label.** With three causes at 80 by 24, Youth Club Summer Camp
+    and Youth Club Summer Trip were both "Youth Club Summ…".
