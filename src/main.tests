@@ -7,7 +7,8 @@ import server/scenarios {
   start_command, write_file,
 }
 import ./samples {
-  appeal_text, gala_lines, gala_text, list_text, sponsor, staff_gala_text, staff_lines, staff_match,
+  appeal_text, gala_lines, gala_text, list_text, plain_gala_text, sponsor, staff_gala_text,
+  staff_lines, staff_match,
 }
 
 const arguments = "appeal.json pledges.csv --at 2027-01-08T20:00"
@@ -375,5 +376,42 @@ test "it doesn't start if donors is empty, names nobody or is on a bonus" with s
       exit_code: 1,
       stderr: "thermometer: appeal.json: Bank, offer 1: {reason}\n",
     }
+  })
+}
+
+fn at_the_plain_gala(list: Str, limits: Str = "", scene: fn()) {
+  offers = plain_gala_text(limits)
+  scenarios.run(
+    main,
+    autostart: false,
+    files: [("appeal.json", offers.bytes), ("pledges.csv", list.bytes)],
+    scene,
+  )
+}
+
+test "a list in which ditto marks join lines is refused, even if one has a typo" with scenarios {
+  with_tables = "time,donor,amount,cause,table\n19:00,Ann,100,Roof,4\n19:01,Bo,200,Roof,\"\n"
+  last = each("19.02,Cy,300", "1902,Cy,300", "19:02,Cy,3O", "19:02,Reyes, Cy,300")
+  (list, row) = each(
+    ("{with_tables}{last},Roof,\"\n", 3),
+    (list_text(["19:00,Ann,100,Roof", `19:01,Bo,2OO,"`, `19:02,Cy,300,"`]), 3),
+    (list_text([`19:01,",200,Roof`, `19.02,",300,Roof`]), 2),
+  )
+  at_the_plain_gala(list, () => {
+    refusal = CommandResult {
+      exit_code: 1,
+      stderr: "thermometer: pledges.csv: a quote in row {row} joins it to the pledges below it\n",
+    }
+
+    expect statements_into("out", "23:00") == refusal and run_command(at_gala("23:00")) == refusal
+    expect top_names() == ["appeal.json", "pledges.csv"]
+  })
+}
+
+test "a pledge with an address of two lines counts" with scenarios {
+  address = "\"12 High St\nFlat 2, Leeds, LS1, UK\""
+  at_the_plain_gala("time,donor,amount,cause,note\n19:00,Ann,100,Roof,{address}\n", () => {
+    expect statements_into("out", "23:00").exit_code == 0
+    expect paper("out/causes.csv").contains("\nRoof,5000.00,100.00,100.00,200.00\n")
   })
 }

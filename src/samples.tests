@@ -84,3 +84,10 @@ pub const staff_lines: [Str] = [
   "19:30,Anon,100,Youth",
   "19:40,ann chen,400,Youth",
 ]
+
+// A night on which Bank's one offer doubles gifts up to $600. `limits` has more of its JSON fields.
+pub fn plain_gala_text(limits: Str = "") -> Text {
+  causes = `[{"name": "Roof", "goal": 5000}, {"name": "Youth", "goal": 5000}]`
+  bank = sponsor("Bank", [`"percent": 100, "cap": 600` + limits])
+  `{"title": "Gala", "date": "2027-03-06", "causes": ` + causes + `, "sponsors": [` + "{bank}]}"
+}
