@@ -153,6 +153,45 @@ test "each line of pledges is a row, or the list is refused, wherever quotes str
   expect found.size == lines.size
 }
 
+// What a cell may hold, whichever column it's in.
+table Scrawl | text: Str {
+  ditto      | "\""
+  spaced     | " \"\t"
+  pasted     | "\"\u{a0}"
+  blank      | ""
+  time       | "19:00"
+  bad_time   | "19.02"
+  amount     | "50"
+  bad_amount | "3O"
+  quoted     | "\"1,000\""
+  two_names  | "Reyes, Cy"
+}
+
+// A name among any other cells, so that the line is never blank.
+data ScrawledLine { before: List<Scrawl>, after: List<Scrawl> }
+
+// `stray` is the line, if any, whose name has a quote at its start or its end.
+test "ditto marks never hide a line, whatever the lines and the headings hold" (
+  more_headings: List<Scrawl>,
+  scrawled: List<ScrawledLine>,
+  stray: Place,
+) {
+  (end, slip) = (each("\n", "\r\n", "\r"), each("\"Ann", "Ann\""))
+  var text = (["time,donor,amount,cause"] + more_headings.map(item => item.text)).join(",") + end
+  for index, line in scrawled {
+    name = if index == stray { slip } else { "Ann" }
+    cells = line.before.map(item => item.text) + [name] + line.after.map(item => item.text)
+    text += cells.join(",") + end
+  }
+
+  found = rows(text) catch _ {
+    expect text.replace(Scrawl.quoted.text, "").has('"')
+    return
+  }
+
+  expect found.map(row => row.number) == List.filled_by(scrawled.size, index => index + 2)
+}
+
 test "a note or an address may have several lines" {
   note = each("Flat 2,\n1 High St, Leeds, 12, UK", "Called back\n19:30, left a message", "\n\n")
   expect rows("time,donor,amount,cause,note,a,b,c\n19:00,Ann,50,Roof,\"{note}\"{each("", ",,,")}\n")
