@@ -75,8 +75,8 @@
   headings is taken as written.
 - The list has no column of ids, a correction stays in its own row, and times have no zone.
 - The list may have other columns, which are kept, and its columns may be in any order.
-- A list can't be read if a quote isn't closed, or if two stray ones, such as ditto marks, join lines
-  that look like pledges. Other cells may have several lines.
+- A list can't be read if a quote isn't closed, if a ditto mark joins any lines, even the headings, or
+  if other stray quotes join lines that look like pledges. Other cells may have several lines.
 - A file that can't be read stops the program from starting, with exit code 1. Later on, its last
   good contents stay in force under a warning, and no pledge is saved into a list that can't be read.
 - Correcting a row that has more cells than the first removes the extra ones, and the form shows any

@@ -67,6 +67,9 @@ is marked to fix. But a row that leaves off its last cells may have no more than
 is then taken as written. Under `time,donor,cause,amount,table`, the row `19:05,Ann,Roof,2,500` is
 $2 from table 500. Keep the cause right after the amount, so that even such a row is marked.
 
+Don't use ditto marks. A quote that's alone in its cell joins its line to the next one that has a
+quote, and the list is then refused until that's put right.
+
 Several volunteers can each run the program on the same list, on one computer. Other programs can
 add lines to it. For each line, they should open the list, lock it with `flock`, write and close it
 at once. While one keeps it open, pledges can be added but not corrected. Don't keep it open in a
@@ -101,6 +104,11 @@ The folder appears whole or not at all. A run that's stopped may leave a hidden 
 
 ## Limits
 
+- **Stray quotes.** If two of them join lines and neither is a ditto mark, as with `"Bo` and `Cy"`, the
+  list is refused only if two of those lines look like pledges. Otherwise they're taken for a note of
+  several lines, which hides any pledge in it. A real note of several lines is refused if it begins or
+  ends with a comma or a line break, since its quote is then just like a ditto mark. But a closing
+  quote that has a line to itself is taken for the end of a note.
 - **A failed save that's tried again.** A save that reports a failure may still have happened, and
   the next try knows its row only by its place and its cells. It doubles the pledge if someone has
   changed or moved that row meanwhile. It loses one if a like pledge took that row just as the save
@@ -158,7 +166,7 @@ owe. For any offers and any list:
   more than $0. Which bonus is nearest is tested on examples.
 - That the line's words come true on generated nights, with pledges that are entered late.
 - Which of a sponsor's offers is cut short when their cap runs out.
-- That a row with a mistake is marked to fix, and so isn't counted.
+- That a row with a mistake is marked to fix, and so isn't counted, and that ditto marks hide no line.
 - That the board puts each figure and thermometer under the right cause. Its totals, previews and
   latest gifts are compared with a separate model on generated lists, and generated amounts have to
   fit at 80 by 24.

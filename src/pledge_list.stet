@@ -39,14 +39,18 @@ fn find_column(names: [Text], wanted: Str) -> Size {
 }
 
 fn next_row(edit reader: csv.Reader) -> Bool {
-  reader.next() catch e { fail Problem { message: "{e}" } }
+  has_row = reader.next() catch e { fail Problem { message: "{e}" } }
+  if has_row and is_joined_by_ditto(reader.row) { fail joined_rows(reader) }
+  has_row
+}
+
+fn joined_rows(reader: csv.Reader) -> Problem {
+  Problem { message: "a quote in row {reader.row_number} joins it to the pledges below it" }
 }
 
 fn Columns.current_row(self, reader: csv.Reader) -> Row {
   row = reader.row
-  if @has_several_pledges(row) {
-    fail Problem { message: "a quote in row {reader.row_number} joins it to the pledges below it" }
-  }
+  if @has_several_pledges(row) { fail joined_rows(reader) }
 
   cells = Cells {
     time: cell(row, @time),
@@ -68,8 +72,27 @@ fn Columns.split_amount(self, row: [Text]) -> Text? {
   "{cell(row, @amount)},{next}"
 }
 
-// Two stray quotes, such as ditto marks, make one cell of all the lines between them. A note may
-// have several lines too, but those don't look like pledges.
+// A ditto mark is a quote that's alone in its cell. If one opens or closes a cell of several lines,
+// that cell's text begins or ends with a comma or a line break.
+fn is_joined_by_ditto(row: [Text]) -> Bool {
+  for column, written in row {
+    if not has_line_break(written) { continue }
+    parts = written.split_in(cell_ends).list()
+    if is_space(parts[0]) { return true }
+
+    // A note may end with a line break, which leaves its closing quote on a line of its own.
+    has_own_line = is_space(written.split_in(line_ends).last() else panic("it has several lines"))
+      and row[column + 1..].all(later => is_space(later))
+    if is_space(parts[parts.size - 1]) and not has_own_line { return true }
+  }
+
+  false
+}
+
+fn is_space(text: Str) -> Bool { unicode.trim(text).is_empty() }
+
+// Any two stray quotes make one cell of all the lines between them. A note may have several lines
+// too, but those don't look like pledges.
 fn Columns.has_several_pledges(self, row: [Text]) -> Bool {
   if not row.any(written => has_line_break(written)) { return false }
   joined = row
@@ -79,10 +102,11 @@ fn Columns.has_several_pledges(self, row: [Text]) -> Bool {
 }
 
 const line_ends = ascii_set("\r\n")
+const cell_ends = ascii_set(",\r\n")
 
 fn has_line_break(text: Str) -> Bool { text.find_in(line_ends) is not none }
 
-// The line has a time, an amount and a cause, though a ditto mark may have left a gap for one.
+// The line has a time, an amount and a cause, though one of them may be blank.
 fn Columns.looks_like_pledge(self, line: Str) -> Bool {
   parts = line.split(',').map(part => part.trim())
   if parts.size <= max(max(@time, @donor), max(@amount, @cause)) { return false }

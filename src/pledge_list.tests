@@ -84,8 +84,10 @@ test "any name reads back, and makes just one row" (name: Text) {
   donor = each(odd, "=1+1", "Li, \"Jo\"\n19:00,Bo,5,Roof")
   cells = Cells { ..ann, donor: unicode.trim(donor) }
   (saved, _) = with_entry(empty, Entry { cells }) catch e {
-    // A name with a line break and commas can be just like two pledges with stray quotes.
-    expect donor == odd and odd.count(",") >= 2 and (odd.has('\n') or odd.has('\r'))
+    // A name with a line break and commas can be just like two pledges with stray quotes, and the
+    // quote beside a comma at either end is just like a ditto mark.
+    expect donor == odd and (odd.has('\n') or odd.has('\r'))
+    expect odd.count(",") >= 2 or cells.donor.starts_with(",") or cells.donor.ends_with(",")
     expect e.message == "a quote in row 2 joins it to the pledges below it"
     return
   }
@@ -193,7 +195,28 @@ test "ditto marks never hide a line, whatever the lines and the headings hold" (
 }
 
 test "a note or an address may have several lines" {
-  note = each("Flat 2,\n1 High St, Leeds, 12, UK", "Called back\n19:30, left a message", "\n\n")
+  note = each(
+    "Flat 2,\n1 High St, Leeds, 12, UK",
+    "Called back\n19:30, left a message",
+    "Ends with\r\nline breaks\r\n\r\n",
+    "Pipes of\n5,\"\",6\"\"",
+  )
   expect rows("time,donor,amount,cause,note,a,b,c\n19:00,Ann,50,Roof,\"{note}\"{each("", ",,,")}\n")
+    == [Row { number: 2, cells: ann }]
+}
+
+test "a ditto mark can't open or close a cell of several lines, even in the headings" {
+  note = each("\n\n", "\nFlat 2", " ,\nFlat 2", "1 High St\nFlat 2, ")
+  expect rows("time,donor,amount,cause,note\n19:00,Ann,50,Roof,\"{note}\"\n") fails Problem {
+    message: "a quote in row 2 joins it to the pledges below it",
+  }
+
+  expect rows("time,donor,amount,cause,\"{note}\"\n") fails Problem {
+    message: "a quote in row 1 joins it to the pledges below it",
+  }
+}
+
+test "two ditto marks on one line join no lines" {
+  expect rows("time,donor,amount,cause,table,note\n19:00,Ann,50,Roof,\",\"\n")
     == [Row { number: 2, cells: ann }]
 }
