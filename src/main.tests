@@ -1,6 +1,7 @@
 // These tests run the real main on a simulated machine.
 import file_details
 import io
+import unix
 import extra/tui
 import server/scenarios {
   CommandResult, HostProcess, becomes_true, main_host, read_file, remove_file, run_command,
@@ -413,5 +414,40 @@ test "a pledge with an address of two lines counts" with scenarios {
   at_the_plain_gala("time,donor,amount,cause,note\n19:00,Ann,100,Roof,{address}\n", () => {
     expect statements_into("out", "23:00").exit_code == 0
     expect paper("out/causes.csv").contains("\nRoof,5000.00,100.00,100.00,200.00\n")
+  })
+}
+
+// Adds a line as a simple program does, to the file that it opened before it waited for the lock.
+fn add_from_the_web() {
+  main_host().run_function(() => {
+    list = io.open_to_write("pledges.csv", durable: false)
+    list.lock()
+    list.add("19:30,Web,500,Roof\n")
+  })
+}
+
+test "a stop during a save keeps both its pledge and another program's" with scenarios {
+  old_list = list_text(List.filled(300, "19:00,Ann,100,Roof"))
+  (keys, saved, total) = each(
+    ("aCy\r300\rRoof\t23:00", old_list + "23:00,Cy,300,Roof\n", "31400.00"),
+    ("p\r\t\x15150", old_list.trim_suffix("100,Roof\n") + "150,Roof\n", "31150.00"),
+  )
+  signal: unix.SignalKind = each(:term, :hup)
+  at_the_plain_gala(old_list, () => {
+    program = start_command(at_gala("23:00"), has_terminal: true)
+    expect shows(program, "Gala")
+    program.type_text(keys)
+    expect shows(program, "esc cancel")
+
+    // A hidden file stands beside the list while it's being replaced.
+    program.type_text("\r")
+    while not top_names().any(name => name.starts_with(".")) {}
+    add_from_the_web()
+    program.signal(signal)
+    expect program.wait_for_exit(3s) == Int(signal.exit_code())
+
+    expect paper("pledges.csv") == saved + "19:30,Web,500,Roof\n"
+    expect statements_into("out", "23:00").exit_code == 0
+    expect paper("out/causes.csv").contains(",{total}\n")
   })
 }
