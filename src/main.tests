@@ -1,6 +1,8 @@
 // These tests run the real main on a simulated machine.
 import file_details
 import io
+import sim
+import tasks
 import unix
 import extra/tui
 import server/scenarios {
@@ -418,12 +420,21 @@ test "a pledge with an address of two lines counts" with scenarios {
 }
 
 // Adds a line as a simple program does, to the file that it opened before it waited for the lock.
-fn add_from_the_web() {
+fn add_from_the_web(delay: Duration = 0s) {
   main_host().run_function(() => {
     list = io.open_to_write("pledges.csv", durable: false)
     list.lock()
-    list.add("19:30,Web,500,Roof\n")
+    _ = tasks.sleep(delay)
+    list.add("{web_pledge}\n")
   })
+}
+
+const web_pledge = "19:30,Web,500,Roof"
+
+// A hidden file stands beside the list while it's being replaced.
+fn wait_for_replacement() {
+  deadline = Clock.monotonic() + 1s
+  while not top_names().any(name => name.starts_with(".")) { expect Clock.monotonic() < deadline }
 }
 
 test "a stop during a save keeps both its pledge and another program's" with scenarios {
@@ -439,15 +450,116 @@ test "a stop during a save keeps both its pledge and another program's" with sce
     program.type_text(keys)
     expect shows(program, "esc cancel")
 
-    // A hidden file stands beside the list while it's being replaced.
     program.type_text("\r")
-    while not top_names().any(name => name.starts_with(".")) {}
+    wait_for_replacement()
     add_from_the_web()
     program.signal(signal)
     expect program.wait_for_exit(3s) == Int(signal.exit_code())
 
-    expect paper("pledges.csv") == saved + "19:30,Web,500,Roof\n"
+    expect paper("pledges.csv") == "{saved}{web_pledge}\n"
     expect statements_into("out", "23:00").exit_code == 0
     expect paper("out/causes.csv").contains(",{total}\n")
   })
+}
+
+// Opens the form on a list that has Ann's pledge, and leaves just Enter to be pressed. `scene` is
+// given the pledges that the list should then have.
+fn about_to_save(scene: fn(HostProcess, [Str])) {
+  ann = "19:00,Ann,100,Roof"
+  is_new = each(true, false)
+  at_the_plain_gala(list_text([ann]), () => {
+    program = start_command(at_gala("23:00"), has_terminal: true)
+    expect shows(program, "Gala")
+    program.type_text(if is_new { "aCy\r300\rRoof\t23:00" } else { "p\r\t\x15150" })
+    expect shows(program, "esc cancel")
+    if is_new {
+      scene(program, [ann, "23:00,Cy,300,Roof"])
+    } else {
+      scene(program, ["19:00,Ann,150,Roof"])
+    }
+  })
+}
+
+// Presses Enter, and calls `interfere` just before each of the save's file operations in turn.
+// Returns false if the save had already ended.
+fn at_any_point_of_a_save(program: HostProcess, interfere: concurrent fn()) -> Bool {
+  operation = each(1..=last_operation)
+  (_, interference) = sim.pause_at_file_operation(
+    operation,
+    10ms,
+    () => {
+      program.type_text("\r")
+      _ = becomes_true(200ms, () => not screen(program).contains("esc cancel"))
+    },
+    _ => interfere(),
+  )
+
+  if operation == last_operation { expect interference is none }
+  interference is not none
+}
+
+const last_operation = 70
+
+fn has_just(pledges: [Str]) -> Bool {
+  paper("pledges.csv").lines()[1..].sorted() == pledges.sorted()
+}
+
+test "no pledge is lost, wherever in a save a signal and another program's line come"
+    with scenarios {
+  is_signal_first = each(true, false)
+  about_to_save((program, pledges) => {
+    has_interfered = at_any_point_of_a_save(program, () => {
+      if is_signal_first { program.signal(:hup) }
+      add_from_the_web()
+      program.signal(:term)
+    })
+
+    if not has_interfered { return }
+    expect program.wait_for_exit(3s) is not none
+    expect has_just(pledges + [web_pledge])
+  })
+}
+
+test "a program that follows README.md's advice keeps its line, wherever a save is killed"
+    with scenarios {
+  about_to_save((program, pledges) => {
+    has_interfered = at_any_point_of_a_save(program, () => {
+      // This appends under the lock, to the file that has the list's name once the wait is over.
+      main_host().run_function(() => io.append_lines("pledges.csv", "{web_pledge}\n"))
+      program.signal(:kill)
+    })
+
+    if not has_interfered { return }
+    expect has_just(pledges + [web_pledge]) or has_just(["19:00,Ann,100,Roof", web_pledge])
+  })
+}
+
+test "a stop waits for a save that other programs hold up for as long as they may" with scenarios {
+  at_the_plain_gala(list_text(["19:00,Ann,100,Roof"]), () => {
+    program = start_command(at_gala("23:00"), has_terminal: true)
+    expect shows(program, "Gala")
+    main_host().run_function(() => {
+      _lock = io.lock("pledges.csv")
+      program.type_text("p\r\t\x15150\r")
+      _ = tasks.sleep(100ms)
+      program.signal(:term)
+      _ = tasks.sleep(4.8s)
+    })
+
+    wait_for_replacement()
+    add_from_the_web(delay: 4.9s)
+    expect program.wait_for_exit(1s) == 143
+    expect has_just(["19:00,Ann,150,Roof", web_pledge])
+  })
+}
+
+test "if a save fails while the program is stopping, it says so as it exits" with scenarios {
+  about_to_save((program, _) => main_host().run_function(() => {
+    _lock = io.lock("pledges.csv")
+    program.type_text("\r")
+    _ = tasks.sleep(100ms)
+    if each(true, false) { program.signal(:term) } else { program.type_text("\x03") }
+    expect program.wait_for_exit(6s) is some(143 | 130)
+    expect screen(program).starts_with("thermometer: a pledge may not be saved: ")
+  }))
 }
