@@ -17,8 +17,8 @@
 6. What the screen says would win a bonus does win it. When the host says "will win", those gifts
    win all of the prize, and with "up to" they win something, whatever other pledges are entered
    afterwards and whatever times those carry.
-7. No pledge is lost or entered twice, even when several volunteers type at once. README.md's
-   "Limits" has the exceptions that the owner has accepted.
+7. No pledge is lost without a warning, or entered twice, even when several volunteers type at once or
+   the program is stopped during a save. README.md's "Limits" has the exceptions.
 8. The papers that `--statements` writes add up, to the cent. A statement's lines, its offers and its
    causes each sum to that sponsor's bill. For each cause, the donors' amounts sum to `given`, the
    statements' amounts sum to `sponsored`, and `raised` is what the board shows.
@@ -85,8 +85,8 @@
 - A correction is refused if someone else has changed or moved that row since it was opened.
 - A save waits 5 seconds for other volunteers' saves, and for programs that have locked the list. If
   it fails, the pledge stays in the form. A list that can be replaced but not locked is still saved.
-- A program that opens the list while it's being replaced has a tenth of a second to add its line,
-  which is then moved to the new list.
+- Whenever the program is stopped with a refused pledge in the form, it gives the reason on standard
+  error. Its exit code is the same as for any other stop.
 - Causes and live offers that don't fit on the board with their figures whole take turns of 8
   seconds. Offers that are over are shown there only if there's room. A bonus is celebrated for 20
   seconds after the winning gift's time.

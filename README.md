@@ -70,10 +70,21 @@ $2 from table 500. Keep the cause right after the amount, so that even such a ro
 Don't use ditto marks. A quote that's alone in its cell joins its line to the next one that has a
 quote, and the list is then refused until that's put right.
 
-Several volunteers can each run the program on the same list, on one computer. Other programs can
-add lines to it. For each line, they should open the list, lock it with `flock`, write and close it
-at once. While one keeps it open, pledges can be added but not corrected. Don't keep it open in a
-spreadsheet meanwhile, since saving that would overwrite the volunteers' pledges.
+Several volunteers can each run the program on the same list, on one computer. Don't keep it open in
+a spreadsheet meanwhile, since saving that would overwrite the volunteers' pledges.
+
+Other programs can add lines to it. To be safe, they have to do all of this for each line:
+
+1. Open the list in append mode, by the name that the volunteers use, and without creating it.
+2. Wait for an exclusive lock with `flock`.
+3. Check that the list's name still leads to the open file, by comparing the device and inode from
+   `stat` and `fstat`. If not, a save has just replaced it, so close it and start again.
+4. If the list doesn't end with a line end, write one. Then write the whole line, with its own.
+5. Flush it before unlocking, and sync the file and its folder so that it survives a power cut.
+6. Close the list at once. While it's kept open, pledges can be added but not corrected.
+
+A save is finished before the program stops, whether for Ctrl-C, SIGTERM, SIGHUP or a closed window.
+If that save fails, the program says so on standard error.
 
 Times are on the local 24-hour clock, on the appeal's date. One before 05:00 is the next morning.
 For any other day, write `2027-03-01 14:00`.
@@ -113,6 +124,14 @@ The folder appears whole or not at all. A run that's stopped may leave a hidden 
   the next try knows its row only by its place and its cells. It doubles the pledge if someone has
   changed or moved that row meanwhile. It loses one if a like pledge took that row just as the save
   failed, or while the list couldn't be read.
+- **SIGKILL or a power cut during a save.** The volunteer's own pledge is then saved whole or not at
+  all. But a program that skips step 3 above, and opens the list during a save, writes to the file
+  that's being replaced. The save moves its line to the new list a tenth of a second after replacing
+  it, so a kill or a power cut before then loses that line. So does taking longer than that to get the
+  lock. A second SIGINT counts as a kill, and so does a save that's still running 20 seconds after a
+  signal. On a list that the volunteers can't lock, step 3 is no protection.
+- **A window that's closed on a save that then fails.** The warning has nowhere to appear, so look for
+  that pledge in the list.
 - **A program that keeps the list open.** Corrections are refused meanwhile, and a new pledge is added
   in place, where a failing disk or a power cut can damage its own line. Only Linux can tell that the
   list is open, and only for the user's own file, not reached through a link. Otherwise a correction
@@ -172,8 +191,9 @@ owe. For any offers and any list:
   fit at 80 by 24.
 - That a correction changes just its own row. Generated mistakes are corrected on a simulated disk.
 - That no pledge is lost or doubled when volunteers save at once, other programs add to the list or
-  keep it open, a save fails and is tried again, or the program crashes. The limits above are the
-  exceptions.
+  keep it open, a save fails and is tried again, or the program crashes or is stopped. A signal and a
+  kill are each simulated at every file operation of a save, just as another program adds a line. The
+  limits above are the exceptions.
 - Which gift each line of a statement is for, what it paid and which limit it names, and which donor
   has which rows. These are compared with separate models on generated nights.
 - That the papers are made from the board's gifts, and have the proved figures in the right places.

@@ -6,7 +6,11 @@ import ./desk { Desk }
 import ./money { parse_dollars }
 import ./pledge_list { Cells, Entry, Row }
 
-pub type Form { typed: Cells = Cells {}, entry: Entry = Entry {}, refusal: Text? = none }
+pub type Form {
+  typed: Cells = Cells {},
+  entry: Entry = Entry {},
+  pub readonly refusal: Text? = none,
+}
 
 pub type Outcome = editing | added | corrected | canceled
 

@@ -13,6 +13,7 @@ import extra/term_ui as ui
 import ./desk { Desk }
 import ./papers { Unsettled }
 import ./problem { Problem }
+import ./saving
 import ./view
 import ./wall_time { WallTime }
 
@@ -28,8 +29,8 @@ Options is cli.Cli {
   appeal as "APPEAL", pledges as "PLEDGES", at as "--at TIME", statements as "--statements FOLDER"
 }
 
-// How long the program has to finish after a signal such as SIGTERM.
-const time_to_stop = 5s
+// How long the program has to finish after a signal such as SIGTERM. A save may be under way.
+const time_to_stop = saving.longest_wait + 5s
 const refresh_interval = 250ms
 
 // The local time, which a rehearsal moves by `shift`.
@@ -61,6 +62,9 @@ fn run(options: Options) -> ui.Ending {
   }) catch e {
     fail Problem { message: "can't use the terminal: {e}" }
   }
+
+  // A save that failed as the program was stopping may never have been seen in the form.
+  if app.refusal() is some(reason) { _ = report("a pledge may not be saved: {reason}") }
 
   // If a signal stopped the program, it exits by that signal once main has returned.
   if received is some(signal) { Signals.exit_with_signal(signal) }

@@ -11,17 +11,23 @@ const poll_interval = 10ms
 // How long a program that opened the list while it was being replaced has to add its line.
 const time_for_late_lines = 100ms
 
+// A save may wait for its turn, for a late line to be finished, and for a turn to move that line.
+pub const longest_wait = time_to_wait * 3 + time_for_late_lines
+
 // Sets `attempt` to the entry's row before it writes, since a save that fails may still leave that.
 pub fn save(path: Path, entry: Entry, edit attempt: Row?) {
   deadline = Clock.monotonic() + time_to_wait
 
-  // A program that has the list open would go on writing to the old file once that's replaced.
-  if io.is_open_for_writing(path) != false {
-    if entry.original is none and add_in_place(path, entry, deadline, edit attempt) { return }
-    wait_until_closed(path, deadline)
-  }
+  // A signal mustn't cut this short, or it would lose this pledge or another program's line.
+  tasks.uncanceled(forever, () => {
+    // A program that has the list open would go on writing to the old file once that's replaced.
+    if io.is_open_for_writing(path) != false {
+      if entry.original is none and add_in_place(path, entry, deadline, edit attempt) { return }
+      wait_until_closed(path, deadline)
+    }
 
-  replace_list(path, entry, deadline, edit attempt)
+    replace_list(path, entry, deadline, edit attempt)
+  })
 }
 
 // Returns false, and writes nothing, if the entry changes a row or the list can't be locked.

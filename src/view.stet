@@ -27,6 +27,9 @@ pub type App {
 
 pub fn App.new(take desk: Desk) -> App { App { desk } }
 
+// Why the pledge in the open form wasn't saved, if that was tried.
+pub fn App.refusal(self) -> Text? { @form?.refusal }
+
 fn App.turn_to(edit self, page: Page) {
   @page = page
   @select_last_pledge()
