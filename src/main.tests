@@ -563,3 +563,44 @@ test "if a save fails while the program is stopping, it says so as it exits" wit
     expect screen(program).starts_with("thermometer: a pledge may not be saved: ")
   }))
 }
+
+test "a 12-hour time is marked to fix, and takes no match until it's corrected" with scenarios {
+  (corrected, totals) = each(("22:15", "$1,200 $500"), ("2027-03-06 10:15", "$700 $1,000"))
+  list = list_text(["20:00,Ann,600,Roof", "10:15,Bo,500,Youth"])
+  at_the_plain_gala(list, `, "until": "21:00"`, () => {
+    advice = "use the 24-hour clock or give the date"
+    refused = statements_into("out", "23:00")
+    expect refused.exit_code == 1 and refused.stderr.starts_with("row 3 is to fix: {advice}")
+
+    program = start_command(at_gala("23:00"), has_terminal: true)
+    expect shows_words(program, "$1,200 $0") and shows(program, "1 pledge to fix")
+    program.type_text("p\r\t\t\t\r")
+    expect shows(program, "Can't save: {advice}") and read_file("pledges.csv") == list
+
+    program.type_text("\x15{corrected}\rb")
+    expect shows_words(program, totals) and not screen(program).contains("to fix")
+  })
+}
+
+test "a pledge's time needs its date from 05:00 to 12:59:59" with scenarios {
+  times: [Str] = ["04:59:59", "05:00", "12:59:59", "13:00"]
+  at_the_plain_gala(list_text([]) + times.map(time => "{time},Ann,100,Roof\n").join(""), () => {
+    expect statements_into("out", "23:00").stderr.lines().first_items(3) == [
+      "row 2 is dated later: 2027-03-07 04:59:59",
+      "row 3 is to fix: use the 24-hour clock or give the date, as in 17:00 or 2027-03-06 05:00",
+      "row 4 is to fix: use the 24-hour clock or give the date, as in 00:59:59 or 2027-03-06 12:59:59",
+    ]
+
+    expect shows_words(start_command(at_gala("23:00"), has_terminal: true), "$200 $0")
+  })
+}
+
+test "at a morning event, the time that's filled in has its date" with scenarios {
+  at_the_plain_gala(list_text([]), () => {
+    program = start_command(at_gala("10:15"), has_terminal: true)
+    expect shows(program, "Gala")
+    program.type_text("aBo\r500\rRoof\r")
+    expect shows_words(program, "$1,000 $0") and not screen(program).contains("to fix")
+    expect paper("pledges.csv").lines()[1].starts_with("2027-03-06 10:15")
+  })
+}
