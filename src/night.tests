@@ -1,3 +1,4 @@
+import time { TimeOfDay }
 import ./money { dollars }
 import ./pledge_list { Entry }
 import ./samples { appeal_text, at, night_of, sponsor }
@@ -87,4 +88,35 @@ test "an amount without quotes counts in full or is marked to fix, in any order 
 
   (corrected, _) = pledge_list.with_entry(list, Entry { cells, original: night.pledges[0].row })
   expect night_from(corrected).raised() == amount
+}
+
+fn clock_with(hour: Int, clock: TimeOfDay) -> Text {
+  "{hour.zero_pad(2)}:{clock.minute.zero_pad(2)}:{clock.second.zero_pad(2)}"
+}
+
+test "a pledge that's typed on the 12-hour clock never goes ahead of its real time" (
+  clock: TimeOfDay,
+) {
+  hour = each(0..24)
+  typed = clock_with((hour + 11) % 12 + 1, clock)
+  standing = night_of([], ["{typed},Ann,5,Roof"]).pledges[0].standing
+  if standing is :counted(given) | :waiting(given) {
+    expect given.at >= at(clock_with(hour, clock))
+  }
+}
+
+test "a pledge has the time that was typed, if that has its date or is from 13:00 to 04:59" (
+  clock: TimeOfDay,
+) {
+  hour = each(0..24)
+  date = if 5 <= hour <= 12 { "2027-01-08 " } else { each("", "2027-01-08 ") }
+  typed = "{date}{clock_with(hour, clock)}"
+  night = night_of([], ["{typed},Ann,5,Roof"], "2027-01-10 00:00")
+  expect night.arrivals.map(arrival => arrival.gift.at) == [at(typed)]
+}
+
+test "an offer's times and a withdrawn pledge's need no date in the morning" {
+  bank = sponsor("Bank", [`"percent": 100, "cap": 100, "from": "10:00", "until": "11:00"`])
+  night = night_of([bank], ["10:15,Ann,0,Roof", "2027-01-08 10:15,Bo,5,Roof"])
+  expect night.pledges[0].standing == :withdrawn and night.raised() == 10
 }

@@ -2,7 +2,9 @@
 import io
 import sim
 import system { FakeDisk }
+import time { Date, TimeOfDay }
 import ./samples { appeal_text, at, list_text, sponsor }
+import ./wall_time { WallTime }
 
 with Fs, Disk, FileInfo, FileControl = FakeDisk.new()
 
@@ -199,6 +201,22 @@ test "a pledge's time isn't taken until it has an amount and a cause" {
   seat.app.desk.refresh(at("20:05"))
   _ = seat.press("r\r")
   expect list_is(["20:05,Ann,100,Roof"])
+}
+
+test "a time that the form fills in is read back as that time" (date: Date, clock: TimeOfDay) {
+  day = each(Date { year: 2027, month: 1, day: 8 }, Date { year: 2027, month: 1, day: 9 }, date)
+  now = WallTime.on(day, clock)
+  var seat = Seat.new([])
+  seat.app.desk.refresh(now)
+  _ = seat.press("aAnn\r5\rr\r")
+  read_back = desk.read_night("appeal.json", "pledges.csv", now)
+  expect read_back.arrivals.map(arrival => arrival.gift.at) == [now]
+}
+
+test "the heading's clock has no date on the morning of the appeal" {
+  var seat = Seat.new([])
+  seat.app.desk.refresh(at("10:15"))
+  expect seat.press("").text().lines()[0].words().list() == ["Gala", "10:15"]
 }
 
 test "an amount of 0 withdraws a row that has no cause" {
