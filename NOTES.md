@@ -28,6 +28,7 @@
 11. A statement names no donor and no other sponsor.
 12. If a match has `donors`, a listed person's gift gets it, within its limits, and nobody else's gift
     draws a cent of it.
+13. A time that the program fills in is always read back as that same time.
 
 ## Other rules
 - Gifts are counted in order of time, and in the list's order if their times are the same. A

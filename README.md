@@ -87,7 +87,10 @@ A save is finished before the program stops, whether for Ctrl-C, SIGTERM, SIGHUP
 If that save fails, the program says so on standard error.
 
 Times are on the local 24-hour clock, on the appeal's date. One before 05:00 is the next morning.
-For any other day, write `2027-03-01 14:00`.
+For any other day, write `2027-03-01 14:00`. A pledge's time from 05:00 to 12:59:59 needs its date
+too, since `10:15` may be a slip for `22:15`. Without one, the row is marked to fix, and the form won't
+save it. The program writes the date when it fills in such a time. Offers and withdrawn pledges don't
+need it.
 
 ## After the night
 
@@ -189,6 +192,8 @@ owe. For any offers and any list:
 - That the board puts each figure and thermometer under the right cause. Its totals, previews and
   latest gifts are compared with a separate model on generated lists, and generated amounts have to
   fit at 80 by 24.
+- That a time on the 12-hour clock never puts a pledge ahead of its real time, and that a time that the
+  form fills in is read back as that time. Both are tried on generated times.
 - That a correction changes just its own row. Generated mistakes are corrected on a simulated disk.
 - That no pledge is lost or doubled when volunteers save at once, other programs add to the list or
   keep it open, a save fails and is tried again, or the program crashes or is stopped. A signal and a

@@ -7,7 +7,7 @@ import ./money { Amount }
 import ./offer { CauseId, DonorCount, Offer, Percent, Scope, Sponsor }
 import ./problem { Problem }
 import ./roster { Roster }
-import ./wall_time { WallTime }
+import ./wall_time { WallTime, needs_date }
 
 pub type Name = Text where not unicode.trim(it).is_empty(), "can't be blank"
 
@@ -132,4 +132,14 @@ pub fn Appeal.read_cause(self, name: Str) -> CauseId {
 
 pub fn Appeal.read_time(self, text: Str) -> WallTime {
   WallTime.parse(text, @date) else fail Problem { message: "\"{text}\" isn't a time like 19:30" }
+}
+
+pub fn Appeal.read_pledge_time(self, text: Str) -> WallTime {
+  at = @read_time(text)
+  if needs_date(text) {
+    choices = "{at.half_a_day_later().written(@date)} or {at.with_date()}"
+    fail Problem { message: "use the 24-hour clock or give the date, as in {choices}" }
+  }
+
+  at
 }

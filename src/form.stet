@@ -96,7 +96,10 @@ fn Form.completed(self, desk: Desk) -> Cells {
     cause: spelled_out(unicode.trim(@typed.cause), plan),
   }
 
-  if cells.time.is_empty() and @entry.original is none { cells.time = desk.now.written(plan.date) }
+  if cells.time.is_empty() and @entry.original is none {
+    cells.time = desk.now.written_for_pledge(plan.date)
+  }
+
   cells
 }
 

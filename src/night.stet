@@ -203,7 +203,7 @@ pub fn read_gift(cells: Cells, plan: Appeal) -> Gift? {
   amount = try Amount.of(written)
   Gift {
     cause: plan.read_cause(cells.cause),
-    at: plan.read_time(cells.time),
+    at: plan.read_pledge_time(cells.time),
     donor: donor_key(cells.donor),
     amount,
   }

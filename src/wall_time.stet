@@ -30,6 +30,18 @@ pub fn WallTime.written(self, date: Date) -> Text {
   if WallTime.parse(text, date) == self { text } else { @with_date() }
 }
 
+// A pledge's time needs its date if it would be the morning, since 10:15 may be a slip for 22:15.
+pub fn needs_date(text: Str) -> Bool {
+  TimeOfDay.parse(text) is some(clock) and first_hour <= clock.hour <= 12
+}
+
+pub fn WallTime.written_for_pledge(self, date: Date) -> Text {
+  text = @written(date)
+  if needs_date(text) { @with_date() } else { text }
+}
+
+pub fn WallTime.half_a_day_later(self) -> WallTime { self + WallTime(day_seconds / 2) }
+
 pub fn WallTime.with_date(self) -> Text {
   "{time.date(Moment.from_seconds(Int(self)))} {@clock_text()}"
 }
