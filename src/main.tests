@@ -604,3 +604,19 @@ test "at a morning event, the time that's filled in has its date" with scenarios
     expect paper("pledges.csv").lines()[1].starts_with("2027-03-06 10:15")
   })
 }
+
+test "a listed person draws the match whatever their accents and apostrophes" with scenarios {
+  listed = `, "donors": ["Sean O'Neil", "José Ruiz", "İpek Demir", "Işık Yılmaz"]`
+  names = ["Sean O’Neil", "Jose Ruiz", "ipek demir", "IŞIK YILMAZ", "Sean ONeil", "Sean Neil"]
+  list = list_text([]) + names.map(name => "19:00,{name},100,Roof\n").join("")
+  at_the_plain_gala(list, listed, () => {
+    expect statements_into("out", "23:00").stdout == "sponsor-1.txt: Bank pays $500\n"
+    expect paper("out/donors.csv").contains("\nSean O’Neil,2 6,200.00,200.00,0.00\n")
+
+    program = start_command(at_gala("23:00"), has_terminal: true)
+    expect shows_words(program, "$1,100 $0") and shows_words(program, "from 5 donors")
+    program.type_text("aAnon.\r100\rRoof\r".repeat(2))
+    expect shows_words(program, "$1,300 $0") and shows_words(program, "from 7 donors")
+    expect paper("pledges.csv").starts_with(list) and paper("pledges.csv").count(",Anon.,") == 2
+  })
+}
