@@ -120,3 +120,53 @@ test "an offer's times and a withdrawn pledge's need no date in the morning" {
   night = night_of([bank], ["10:15,Ann,0,Roof", "2027-01-08 10:15,Bo,5,Roof"])
   expect night.pledges[0].standing == :withdrawn and night.raised() == 10
 }
+
+// Each line has the ways to write one letter, and no two lines are the same letter.
+const letters: List<List<Text>> = [
+  ["e", "E", "é", "È", "e\u{308}", "ễ", "E\u{323}\u{302}"],
+  ["i", "I", "ı", "İ", "í", "ı\u{302}"],
+  ["s", "S", "ş", "Š", "ș"],
+  ["o", "O", "ö", "Ő", "ơ"],
+  ["ø", "Ø", "ǿ"],
+  ["и", "И"],
+  ["й", "Й", "и\u{306}"],
+  ["α", "Α"],
+  ["ά", "Ά", "α\u{301}"],
+  ["か"],
+  ["が", "か\u{3099}"],
+  ["क"],
+  ["कु"],
+  ["-"],
+  [" x", "  X", "\u{a0}x", " . x"],
+]
+
+const ignored: [Str] = ["", "'", "‘", "’", "."]
+
+// A letter of a name, and two ways to write it.
+data Letter { letter: u8, first: (u8, u8), second: (u8, u8) }
+
+fn spelled(letter: Int, way: (u8, u8)) -> Text {
+  ways = letters[letter % letters.size]
+  ways[way.0 % ways.size] + ignored[way.1 % ignored.size]
+}
+
+// `change` turns one letter of the donor's name into another, unless it's 0.
+test "a listed person's gift is matched under any spelling of theirs, and nobody else's is" (
+  name: List<Letter>,
+  changed_at: u8,
+) {
+  change = each(0..letters.size)
+  var listed = "Al", donor = "al"
+  for index, written in name {
+    listed += spelled(written.letter, written.first)
+    shift = if index == changed_at % name.size { change } else { 0 }
+    donor += spelled(written.letter + shift, written.second)
+  }
+
+  bank = sponsor("Bank", [samples.staff_match("\"{listed}\"")])
+  night = night_of([bank], ["19:00,{donor},5,Roof", "19:01,{listed},1,Youth"])
+  is_same = change == 0 or name.is_empty()
+  expect night.tally.funds[0].matched == if is_same { 5 } else { 0 }
+  expect night.donor_count == if is_same { 1 } else { 2 }
+  expect night.receipt(0).donor == donor
+}
