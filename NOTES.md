@@ -26,8 +26,8 @@
    nothing that was already there is changed.
 10. No papers are written while a pledge is to fix or dated later.
 11. A statement names no donor and no other sponsor.
-12. If a match has `donors`, a listed person's gift gets it, within its limits, and nobody else's gift
-    draws a cent of it.
+12. If a match has `donors`, a listed person's gift gets it, within its limits, under any spelling that
+    counts as theirs. Nobody else's gift draws a cent of it.
 13. A time that the program fills in is always read back as that same time.
 
 ## Other rules
@@ -44,9 +44,9 @@
 - Within one gift, a sponsor's offers draw on the sponsor's cap in the order that they're listed.
 - A bonus that names no cause goes to the cause of the gift that wins it.
 - Sponsors' money counts toward a cause's goal, but not toward a bonus for reaching a total.
-- The hundredth donor is the hundredth person. People are told apart by name, ignoring case and
-  spacing, so two who share one count once. Each gift from "Anonymous", "Anon" or a blank name is a
-  new donor.
+- The hundredth donor is the hundredth person. People are told apart by name, as README.md says. Each
+  gift from "Anonymous", "Anon" or a blank name is a new donor, under any spelling of those, such as
+  "Anon." or "...".
 - The names in a match's `donors` are compared in the same way. A person who's listed twice counts
   once, with the first place and spelling. `"donors": null` is the same as leaving it out.
 - The screen says whose gifts such a match covers, after any minimum and cause: "by Ann Chen", "by Ann

@@ -45,9 +45,9 @@ The screen follows both files as they change. The treasurer writes the first:
 
 - **A match** has `percent` (100 doubles a gift) and `cap`. `per_gift` limits what it adds to one gift.
 - A match can have `donors`, as in `"donors": ["Ann Chen", "Bo Reyes"]`, and then covers only those
-  people's gifts, and never an anonymous one. Case and spacing are ignored. The appeal can't be read
-  if the list is empty, is on a bonus, or has a name that's blank, "Anon" or "Anonymous". The board's
-  next gift, and those that the host asks for, are taken to be from people who aren't listed.
+  people's gifts, and never an anonymous one. The appeal can't be read if the list is empty, is on a
+  bonus, or has a name that's blank, "Anon" or "Anonymous". The board's next gift, and those that the
+  host asks for, are taken to be from people who aren't listed.
 - **A bonus** has `bonus`, and either `at_donor` or `at_total`, which is in dollars.
 - Either can be limited by `cause`, `min_gift`, `from` and `until`. A bonus counts only those gifts.
 - A sponsor's own `cap` is optional, and covers all of their offers together. Nothing in it is set
@@ -66,6 +66,10 @@ An amount with a comma needs its quotes. Without them, the row has more cells th
 is marked to fix. But a row that leaves off its last cells may have no more than the headings, and
 is then taken as written. Under `time,donor,cause,amount,table`, the row `19:05,Ann,Roof,2,500` is
 $2 from table 500. Keep the cause right after the amount, so that even such a row is marked.
+
+People are told apart by name, here and in a match's `donors`. Case, extra spaces, accents on Latin
+letters, apostrophes (`'`, `‘` and `’`) and full stops are ignored, and `ı` is taken as `i`. Names are
+still shown and saved as they were typed.
 
 Don't use ditto marks. A quote that's alone in its cell joins its line to the next one that has a
 quote, and the list is then refused until that's put right.
@@ -142,7 +146,10 @@ The folder appears whole or not at all. A run that's stopped may leave a hidden 
 - **The hour when the clocks go back.** Times have no zone, so that hour's pledges drop out of the
   totals, as dated later, until the clock reaches them again.
 - **Two people with one name.** Donors are told apart by name alone, so those two count as one donor,
-  and share a row in `donors.csv`.
+  share a row in `donors.csv`, and both draw a match that lists either.
+- **One person with two spellings.** Any difference but those above makes another person, who misses
+  a match that lists the first. That includes a hyphen, a space as in `O Neil` or `J. R.` for `J.R.`,
+  `ue` for `ü`, `o` or `l` for `ø` or `ł`, and an accent on a Greek or Cyrillic letter.
 
 ## What's proved
 
@@ -204,6 +211,8 @@ owe. For any offers and any list:
 - That the papers are made from the board's gifts, and have the proved figures in the right places.
 - That a statement names no donor and no other sponsor. On generated nights, it has to stay the same
   when the donors are renamed, in a match's `donors` too, and other sponsors are added.
+- That a listed person's gift is matched under any spelling that counts as theirs, and under no other.
+  Pairs of spellings are generated.
 - The words that say whose gifts a match covers, and that a faulty `donors` is refused.
 - That the folder appears whole or not at all, and that one that exists is left alone. A kill, a power
   cut, a disk fault and a second run are simulated at each file operation.

@@ -4,8 +4,32 @@ import ./problem { Problem }
 
 // The same for every spelling of one person's name, and none if the name stands for nobody.
 pub fn donor_key(name: Str) -> Text? {
-  key = unicode.name_key(unicode.words(name).join(" "))
+  words = unicode.words(without_punctuation(name))
+  key = without_latin_accents(unicode.name_key(words.join(" ")))
   if key is "" | "anon" | "anonymous" { none } else { key }
+}
+
+fn without_punctuation(name: Str) -> Text {
+  var kept = ""
+  for character in name.chars {
+    if character is not '\'' | '‘' | '’' | '.' { kept.push_char(character) }
+  }
+
+  kept
+}
+
+// Marks in other scripts are kept, since й isn't и, and कु isn't क.
+fn without_latin_accents(take name: Text) -> Text {
+  if name.is_ascii() { return name }
+  var kept = "", is_after_latin = false
+  for character in unicode.nfd(name).chars {
+    is_mark = unicode.category(character) is :nonspacing_mark
+    if is_mark and is_after_latin { continue }
+    is_after_latin = unicode.script(character) is :latin
+    kept.push_char(if character == 'ı' { 'i' } else { character })
+  }
+
+  kept
 }
 
 // `names` has each person once, as they were first listed, and `keys` has their donor keys.
