@@ -189,6 +189,56 @@ fn three_causes(goal: Amount, offer: Str, lines: [Str]) -> Night {
   Night.new(plan, pledge_list.rows(samples.list_text(lines)), at("20:00"))
 }
 
+// The pieces of a line that two spaces set apart, each with the column of its middle.
+fn pieces(line: Str) -> List<(Text, Int)> {
+  var found = List<(Text, Int)>(), column = 0
+  for piece in line.split_text("  ") {
+    width = tui.display_width(piece)
+    if not piece.is_blank() { found.push((copy piece.trim(), column + width / 2)) }
+    column += width + 2
+  }
+
+  found
+}
+
+// What's written between each thermometer and its total of $0, as one line.
+fn labels(screen: Str) -> List<Text> {
+  lines = screen.lines()
+  bottom = lines.find_last_where(line => line.contains("▀█")) else panic("there's no thermometer")
+  totals =
+    lines.find_last_where(line => line.trim().starts_with("$0")) else panic("there's no total")
+  bulbs = pieces(lines[bottom]).map(((_, middle)) => middle)
+  var parts = List.filled(bulbs.size, List<Text>())
+  for line in lines[bottom + 1..totals] {
+    for (text, middle) in pieces(line) {
+      if bulbs.find_where(bulb => (bulb - middle).abs() <= 1) is some(at) { parts[at].push(text) }
+    }
+  }
+
+  parts.map(own => own.join(" "))
+}
+
+// The labels of each turn, on a screen of this size, until every cause has had one.
+fn labels_in_turn(names: [Text], size: (Int, Int) = (80, 24)) -> List<List<Text>> {
+  var plan = Appeal.parse(samples.plain_gala_text())
+  plan.causes = names.map(name => Cause { name, goal: 5_000 })
+  night = Night.new(plan, [], at("20:00"))
+  var turns = List<List<Text>>()
+  while turns.sum(shown => shown.size) < names.size {
+    turns.push(labels(drawn(night, (size.0 - 2, size.1 - 2), turn_time * turns.size)))
+  }
+
+  turns
+}
+
+test "long names are whole and apart at 80 by 24" {
+  names: List<Text> = each(
+    ["Roof", "Youth Club Summer Camp", "Youth Club Summer Trip"],
+    ["Emergency Food Pantry", "Scholarship Endowment", "Youth Club Summer Camp"],
+  )
+  expect labels_in_turn(names) == [names]
+}
+
 test "the largest ask, and an offer's last minutes, are shown in full" {
   night = three_causes(30_000, `"percent": 100, "cap": 2830.50, "until": "20:09:59"`, [])
   expect in_all_turns(night, 10_000).contains(each("$10,000 → $12,830.50", "9:59"))
