@@ -1,6 +1,6 @@
 import ./appeal { Cause }
 import ./gift { Gift }
-import ./model { Cents, Second, SmallRow, SmallSponsor }
+import ./model { Cents, Few, Second, SmallRow, SmallSponsor }
 import ./pledge_list
 import ./samples { at, night_of, sponsor }
 
@@ -237,6 +237,32 @@ test "long names are whole and apart at 80 by 24" {
     ["Emergency Food Pantry", "Scholarship Endowment", "Youth Club Summer Camp"],
   )
   expect labels_in_turn(names) == [names]
+}
+
+type NameColumns = Int where 1 <= it <= 30
+data DrawnName { columns: NameColumns, spaces: List<NameColumns>, is_wide: Bool }
+type DrawnNames = List<DrawnName> where 1 <= it.size <= 8
+
+fn DrawnName.text(self, cause: Size) -> Text {
+  var name = "{cause}"
+  while tui.display_width(name) < @columns {
+    width = tui.display_width(name)
+    is_last = width + 1 == @columns
+    is_space = @spaces.any(at => at == width) and not is_last and not name.ends_with(" ")
+    name += if is_space { " " } else if @is_wide and not is_last { "屋" } else { "é" }
+  }
+
+  name
+}
+
+test "any name of up to 30 columns is whole under its own thermometer, from 80 by 24 up" (
+  drawn_names: DrawnNames,
+  more_columns: u8,
+  more_rows: Few,
+) {
+  names = List.filled_by(drawn_names.size, cause => drawn_names[cause].text(cause))
+  size = each((80, 24), (80 + Int(more_columns), 24 + 8 * more_rows))
+  expect labels_in_turn(names, size).flat_map(shown => shown) == names
 }
 
 test "the largest ask, and an offer's last minutes, are shown in full" {
