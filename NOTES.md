@@ -88,9 +88,12 @@
   it fails, the pledge stays in the form. A list that can be replaced but not locked is still saved.
 - Whenever the program is stopped with a refused pledge in the form, it gives the reason on standard
   error. Its exit code is the same as for any other stop.
-- Causes and live offers that don't fit on the board with their figures whole take turns of 8
-  seconds. Offers that are over are shown there only if there's room. A bonus is celebrated for 20
-  seconds after the winning gift's time.
+- From 80 by 24 up, a cause's name of up to 30 columns is shown whole, at least two spaces from the
+  next. It takes a second line if it needs one, and breaks only between words. A longer name gets up
+  to 30 columns on each line, or more if there's room, and is cut short beyond that.
+- Causes and live offers that don't fit on the board with their figures whole, and causes whose names
+  don't, take turns of 8 seconds. Offers that are over are shown there only if there's room. A bonus
+  is celebrated for 20 seconds after the winning gift's time.
 - A statement's line names a limit only if the offer paid less than its percentage, rounded down, or
   less than its bonus. In a tie it names the limit per gift, then the offer's cap, then the sponsor's.
 - A bonus has one line, for the gift that reached it, even at $0. No other gift that drew nothing has

@@ -197,8 +197,8 @@ owe. For any offers and any list:
 - Which of a sponsor's offers is cut short when their cap runs out.
 - That a row with a mistake is marked to fix, and so isn't counted, and that ditto marks hide no line.
 - That the board puts each figure and thermometer under the right cause. Its totals, previews and
-  latest gifts are compared with a separate model on generated lists, and generated amounts have to
-  fit at 80 by 24.
+  latest gifts are compared with a separate model on generated lists, and generated amounts and
+  causes' names have to fit at 80 by 24.
 - That a time on the 12-hour clock never puts a pledge ahead of its real time, and that a time that the
   form fills in is read back as that time. Both are tried on generated times.
 - That a correction changes just its own row. Generated mistakes are corrected on a simulated disk.

@@ -1,4 +1,5 @@
 // The page that the room sees.
+import unicode
 import extra/term_ui as ui
 import extra/tui { Run, Style }
 import ./appeal { Appeal }
@@ -12,6 +13,8 @@ import ./wall_time { WallTime }
 
 const bold = Style { bold: true }
 const min_cause_columns = 16
+const max_name_columns = 30
+const name_gap = 2  // One space would look like the gap between two words.
 const min_offer_rows = 4
 const roomy_rows = 32
 const turn_time = 8s
@@ -83,25 +86,56 @@ fn Figures.columns(self) -> Int {
   1 + max(@total.char_count(), max(@progress.char_count(), @next.char_count()))
 }
 
+// A cause's name on two lines, of which the second may be blank.
+data Label { top: Text, bottom: Text = "" }
+
+fn Label.columns(self) -> Size { max(tui.display_width(@top), tui.display_width(@bottom)) }
+
+// Breaks the name between words, unless it fits in `columns` as it is.
+fn Label.of(name: Str, columns: Int) -> Label {
+  if tui.display_width(name) <= columns { return Label { top: name } }
+  words = unicode.words(name)
+  ways = List.filled_by(words.size, last => Label {
+    top: words[..last + 1].join(" "),
+    bottom: words[last + 1..].join(" "),
+  })
+
+  ways.min_by(way => way.columns()) else panic("a cause's name isn't blank")
+}
+
 fn thermometers(night: Night, now: WallTime, ask: Amount) {
-  figures = List.filled_by(night.appeal.causes.size, cause => Figures.of(night, cause, now, ask))
+  causes = night.appeal.causes
+  figures = List.filled_by(causes.size, cause => Figures.of(night, cause, now, ask))
   var width = min_cause_columns
   for lines in figures { width = max(width, lines.columns()) }
+  for cause in causes {
+    width = max(width, min(Label.of(cause.name, 0).columns(), max_name_columns) + name_gap)
+  }
 
   ui.with_size((columns, _) => ui.row(height: :fill, () => {
     (first, end) = in_turn(figures.size, columns / width)
+    labels = causes.map(cause => Label.of(cause.name, columns / (end - first) - name_gap))
+
+    // Every label has as many rows, so that the thermometers are the same height.
+    has_two_rows = labels.any(label => not label.bottom.is_empty())
     for index in first..end {
-      ui.column(width: :fill, () => cause_column(night, index, figures[index]))
+      ui.column(width: :fill, () => {
+        cause_column(night, index, labels[index], has_two_rows, figures[index])
+      })
     }
   }))
 }
 
-fn cause_column(night: Night, index: Size, figures: Figures) {
+fn cause_column(night: Night, index: Size, label: Label, has_two_rows: Bool, figures: Figures) {
   cause = night.appeal.causes[index]
   fund = night.tally.funds[index]
   color = cause_color(index)
   ui.canvas((edit frame) => thermometer.draw(edit frame, fund, cause.goal, color))
-  ui.label(cause.name, style: Style { color, bold: true }, align: :center)
+  ui.column(padding: (name_gap / 2, 0), style: Style { color, bold: true }, () => {
+    ui.label(label.top, align: :center)
+    if has_two_rows { ui.label(label.bottom, align: :center) }
+  })
+
   ui.label(figures.total, style: bold, align: :center)
   ui.label(figures.progress, align: :center)
   style = if figures.is_matched { Style { ..gold, bold: true } } else { Style { dim: true } }

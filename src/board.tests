@@ -239,6 +239,11 @@ test "long names are whole and apart at 80 by 24" {
   expect labels_in_turn(names) == [names]
 }
 
+test "a name of over 30 columns that has to be cut short still leaves a gap" {
+  names = ["A".repeat(50), "B".repeat(50)]
+  expect labels_in_turn(names, (105, 24)) == [["{"A".repeat(29)}…", "{"B".repeat(29)}…"]]
+}
+
 type NameColumns = Int where 1 <= it <= 30
 data DrawnName { columns: NameColumns, spaces: List<NameColumns>, is_wide: Bool }
 type DrawnNames = List<DrawnName> where 1 <= it.size <= 8
