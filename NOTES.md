@@ -1,11 +1,10 @@
 # Notes
 
 ## Open questions
-- **May a sponsor's statement name the people that their own match lists?** The ticket for `donors`
-  wants the names wherever an offer is put into words, but rule 11 says that a statement names no
-  donor, and "Doubles gifts by Ann Chen" would stand above her gifts. Rule 11 is kept, so a statement
-  says "Doubles gifts by 2 listed people". A sponsor who lists just one person can still tell whose
-  gifts those lines are.
+- **Is the stroke in `ø`, `ł` or `đ` an accent?** It's taken not to be, since those are letters of their
+  own, like the `ı` that the ticket names separately. So `Soren` misses a match that lists `Søren`.
+- **Is a closing quote that has a line to itself a ditto mark?** It's taken not to be, since that's how
+  a spreadsheet saves a note that ends with a line break, and such a list would otherwise be refused.
 
 ## Rules that must always hold
 1. Money given for one cause never fills another's thermometer, and nor does what it draws from
@@ -25,7 +24,8 @@
 9. Their folder appears whole or not at all, even if the disk fills or the program is stopped, and
    nothing that was already there is changed.
 10. No papers are written while a pledge is to fix or dated later.
-11. A statement names no donor and no other sponsor.
+11. A statement names no donor and no other sponsor. The owner has settled that it never names the
+    people that a match lists, even if there's only one.
 12. If a match has `donors`, a listed person's gift gets it, within its limits, under any spelling that
     counts as theirs. Nobody else's gift draws a cent of it.
 13. A time that the program fills in is always read back as that same time.
@@ -52,9 +52,11 @@
 - The screen says whose gifts such a match covers, after any minimum and cause: "by Ann Chen", "by Ann
   Chen or Bo Reyes" or "by Ann Chen or 2 others". A statement says "by 1 listed person" or "by 3 listed
   people", even if none of them gave, or else its wording would show who did.
-- The nearest bonus is the one that needs the least money, with each donor reckoned at the median
+- The nearest open bonus is the one that needs the least money, with each donor reckoned at the median
   gift so far (the larger, if two are in the middle), or $50 before the first. The larger prize
-  breaks a tie. A bonus that hasn't started is named only if none that's open is within reach.
+  breaks a tie.
+- A bonus that hasn't started is named only if none that's open is within reach. The owner has settled
+  that the host then names the soonest, and the nearest of any that start together.
 - The host's line names the prize that's left once the winning gifts have drawn on the sponsor's
   other offers.
 - The line says "will win" only if the sponsor's cap would leave that whole prize after every other

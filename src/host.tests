@@ -49,6 +49,13 @@ test "a bonus that hasn't started is named only if none is open" {
   expect line_for([later, third_donor]).starts_with("2 new donors")
 }
 
+test "of the bonuses that haven't started, the soonest is named, however much it needs" {
+  expect line_for([
+    `"bonus": 900, "at_donor": 1, "from": "20:31"`,
+    `"bonus": 100, "at_total": 50000, "from": "20:30"`,
+  ]) == "From 20:30, $50,000 more in gifts will win $100 from Lee."
+}
+
 test "a bonus that's won, expired or beyond its sponsor's cap isn't named" {
   nothing = "There's no bonus left to win."
   expect line_for([`"bonus": 9, "at_donor": 1`, third_donor + `, "until": "20:00"`]) == nothing
