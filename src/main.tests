@@ -506,6 +506,7 @@ fn has_just(pledges: [Str]) -> Bool {
 
 test "no pledge is lost, wherever in a save a signal and another program's line come"
     with scenarios {
+  run_as_written()
   is_signal_first = each(true, false)
   about_to_save((program, pledges) => {
     has_interfered = at_any_point_of_a_save(program, () => {

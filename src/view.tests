@@ -95,8 +95,11 @@ test "a pledge that a full disk refuses can be saved later" {
   expect list_is(["20:00:07,Ann,5,Roof"])
 }
 
+// A large screen takes milliseconds to draw, so thousands of keys are too slow.
+type Choices = List<u8> where it.size <= 300
+
 test "no keys break a screen of any size" (
-  choices: List<u8>,
+  choices: Choices,
   columns: u8,
   rows: u8,
   is_empty: Bool,
