@@ -123,20 +123,21 @@ The folder appears whole or not at all. A run that's stopped may leave a hidden 
 ## Limits
 
 - **Stray quotes.** If two of them join lines and neither is a ditto mark, as with `"Bo` and `Cy"`, the
-  list is refused only if two of those lines look like pledges. Otherwise they're taken for a note of
-  several lines, which hides any pledge in it. A real note of several lines is refused if it begins or
-  ends with a comma or a line break, since its quote is then just like a ditto mark. But a closing
-  quote that has a line to itself is taken for the end of a note.
+  list is refused only if two of those lines look like pledges, and none is the headings. Otherwise
+  they're taken for a note of several lines, which hides any pledge in it. A real note of several
+  lines is refused if it begins or ends with a comma or a line break, since its quote is then just
+  like a ditto mark. But a closing quote that has a line to itself is taken for the end of a note.
 - **A failed save that's tried again.** A save that reports a failure may still have happened, and
   the next try knows its row only by its place and its cells. It doubles the pledge if someone has
   changed or moved that row meanwhile. It loses one if a like pledge took that row just as the save
   failed, or while the list couldn't be read.
-- **SIGKILL or a power cut during a save.** The volunteer's own pledge is then saved whole or not at
-  all. But a program that skips step 3 above, and opens the list during a save, writes to the file
-  that's being replaced. The save moves its line to the new list a tenth of a second after replacing
-  it, so a kill or a power cut before then loses that line. So does taking longer than that to get the
-  lock. A second SIGINT counts as a kill, and so does a save that's still running 20 seconds after a
-  signal. On a list that the volunteers can't lock, step 3 is no protection.
+- **SIGKILL or a power cut during a save.** A program that skips step 3 above, and opens the list
+  during a save, writes to the file that's being replaced. The save moves its line to the new list a
+  tenth of a second after replacing it, so SIGKILL or a power cut before then loses that line. It's
+  also lost if the program takes longer than that to get the lock. On a list that the volunteers
+  can't lock, step 3 is no protection. The volunteer's own pledge may not have been saved either. A
+  second SIGINT acts as SIGKILL does, and so does any signal if the save is still running 20 seconds
+  later.
 - **A window that's closed on a save that then fails.** The warning has nowhere to appear, so look for
   that pledge in the list.
 - **A program that keeps the list open.** Corrections are refused meanwhile, and a new pledge is added
