@@ -184,7 +184,7 @@ fn in_all_turns(night: Night, ask: Amount) -> Text {
 }
 
 fn three_causes(goal: Amount, offer: Str, lines: [Str]) -> Night {
-  var plan = Appeal.parse(samples.appeal_text([sponsor("Bank", [offer])]))
+  var plan = Appeal.parse(samples.supper([sponsor("Bank", [offer])]).appeal_text())
   plan.causes = ["Roof", "Youth", "Pantry"].map(name => Cause { name, goal })
   Night.new(plan, pledge_list.rows(samples.list_text(lines)), at("20:00"))
 }
@@ -220,7 +220,7 @@ fn labels(screen: Str) -> List<Text> {
 
 // The labels of each turn, on a screen of this size, until every cause has had one.
 fn labels_in_turn(names: [Text], size: (Int, Int) = (80, 24)) -> List<List<Text>> {
-  var plan = Appeal.parse(samples.plain_gala_text())
+  var plan = Appeal.parse(samples.gala().appeal_text())
   plan.causes = names.map(name => Cause { name, goal: 5_000 })
   night = Night.new(plan, [], at("20:00"))
   var turns = List<List<Text>>()

@@ -1,9 +1,9 @@
 import ./model { SmallRow, SmallSponsor, appeal_of, cause_names, rows_of }
-import ./samples { gala }
+import ./samples { auction }
 import ./wall_time { WallTime }
 
 test "the causes' table has what was given and sponsored for each" {
-  expect causes_table(gala()).lines() == [
+  expect causes_table(auction().night()).lines() == [
     "cause,goal,given,sponsored,raised",
     "Roof,5000.00,900.00,649.99,1549.99",
     "Youth,2000.00,370.01,450.01,820.02",
@@ -11,7 +11,7 @@ test "the causes' table has what was given and sponsored for each" {
 }
 
 test "the donors' table has a row for each person, and for each anonymous gift" {
-  expect donors_table(gala()).lines() == [
+  expect donors_table(auction().night()).lines() == [
     "donor,rows,total,Roof,Youth",
     "Ann Chen,2 3,600.01,500.00,100.01",
     `"Fay, Jr",4,250.00,0.00,250.00`,
@@ -21,24 +21,24 @@ test "the donors' table has a row for each person, and for each anonymous gift" 
 }
 
 test "with no pledges, there are no donors and the causes have nothing" {
-  expect donors_table(gala([])) == "donor,rows,total,Roof,Youth\n"
-  expect causes_table(gala([])).lines()[1] == "Roof,5000.00,0.00,0.00,0.00"
+  expect donors_table(auction([]).night()) == "donor,rows,total,Roof,Youth\n"
+  expect causes_table(auction([]).night()).lines()[1] == "Roof,5000.00,0.00,0.00,0.00"
 }
 
 test "a donor's place and spelling are from their earliest gift that counts" {
-  current = gala([
+  current = auction([
     "18:00,bo li,0,Roof",
     "19:30,BO LI,1,Roof",
     "19:20,Ann,2,Roof",
     "19:10,Bo Li,4,Roof",
-  ])
+  ]).night()
   expect donors_table(current).lines()[1..] == ["Bo Li,3 5,5.00,5.00,0.00", "Ann,4,2.00,2.00,0.00"]
 }
 
 test "a spreadsheet can read an accented name, and won't run one as a formula" {
-  expect donors_table(gala(["19:00,Zoë,1,Roof"]))
+  expect donors_table(auction(["19:00,Zoë,1,Roof"]).night())
     == "\u{feff}donor,rows,total,Roof,Youth\nZoë,2,1.00,1.00,0.00\n"
-  expect csv.rows(donors_table(gala(["19:00,=1+1,1,Roof"])), ',')[1][0] == "'=1+1"
+  expect csv.rows(donors_table(auction(["19:00,=1+1,1,Roof"]).night()), ',')[1][0] == "'=1+1"
 }
 
 // The cells of the donors' table, worked out from the list alone.

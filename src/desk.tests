@@ -4,12 +4,12 @@ import tasks
 import ./model { Few }
 import ./money { Money }
 import ./pledge_list { Cells }
-import ./samples { appeal_text, at, list_text, sponsor }
+import ./samples { at, list_text, sponsor, supper }
 
 with Fs, Disk, FileInfo, FileControl = FakeDisk.new()
 
 fn desk_with(lines: [Str]) -> Desk {
-  io.save("appeal.json", appeal_text([]))
+  io.save("appeal.json", supper().appeal_text())
   io.save("pledges.csv", list_text(lines))
   Desk.open("appeal.json", "pledges.csv", at("20:00"))
 }
@@ -23,7 +23,7 @@ test "an edit that keeps the list's size is noticed" {
 
 test "an offer that's loaded late covers the gifts so far" {
   var desk = desk_with(["19:00,Ann,50,Roof"])
-  io.save("appeal.json", appeal_text([sponsor("Bank", [`"percent": 100, "cap": 99`])]))
+  io.save("appeal.json", supper([sponsor("Bank", [`"percent": 100, "cap": 99`])]).appeal_text())
   desk.refresh(at("20:00"))
   expect desk.night.value.raised() == 100
 }
@@ -101,11 +101,12 @@ fn Desk.type_in(edit self, typed: Typed, original: Row? = none) {
 test "correcting pledges gives the same night as entering them correctly" (
   pledges: List<(Typed, Typed?)>,
 ) {
-  io.save("appeal.json", appeal_text([
+  sample = supper([
     sponsor("Bank", [`"percent": 33, "cap": 20`, `"bonus": 15, "at_donor": 3`], "30"),
     sponsor("Lee", [`"percent": 100, "cap": 50, "cause": "Roof", "until": "19:02"`]),
     sponsor("Mill", [`"bonus": 7, "at_total": 60, "from": "19:01"`]),
-  ]))
+  ])
+  io.save("appeal.json", sample.appeal_text())
 
   var careful = Desk.open("appeal.json", "careful.csv", at("20:00"))
   var hasty = Desk.open("appeal.json", "hasty.csv", at("20:00"))
@@ -137,7 +138,7 @@ test "a pledge is listed once, however its saves fail" {
 }
 
 test "pledges that are saved at the same moment are all kept" {
-  io.save("appeal.json", appeal_text([]))
+  io.save("appeal.json", supper().appeal_text())
   _ = simulate(only: [], () => tasks.map_index(3, index => {
     var desk = Desk.open("appeal.json", "pledges.csv", at("20:00"))
     var entry = pledge_from("Donor {index}")

@@ -1,6 +1,6 @@
 import ./model { SmallRow, SmallSponsor, appeal_of, rows_of }
 import ./roster { Roster }
-import ./samples { gala, night_of, sponsor, staff_lines, staff_match }
+import ./samples { auction, night_of, sponsor, staff_lines, staff_match }
 import ./wall_time { WallTime }
 
 fn letter_to(index: Size, current: Night) -> List<Text> {
@@ -11,8 +11,8 @@ fn letter_to(index: Size, current: Night) -> List<Text> {
 }
 
 test "a statement has the bill, where it goes, and each gift that an offer paid on" {
-  expect letter_to(0, gala()) == [
-    "Gala",
+  expect letter_to(0, auction().night()) == [
+    "Auction",
     "2027-03-06",
     "",
     "Bank pays $1,000 of at most $1,000",
@@ -31,7 +31,7 @@ test "a statement has the bill, where it goes, and each gift that an offer paid 
 }
 
 test "a cause that gets nothing is left out, and a bonus that wasn't reached says how far it got" {
-  expect letter_to(1, gala())[3..] == [
+  expect letter_to(1, auction().night())[3..] == [
     "Dental pays $100",
     "  $100 to Youth",
     "",
@@ -44,7 +44,7 @@ test "a cause that gets nothing is left out, and a bonus that wasn't reached say
 }
 
 test "both caps can run out at once, and leave a bonus nothing" {
-  letter = letter_to(0, gala(bank_cap: 800))
+  letter = letter_to(0, auction(bank_cap: 800).night())
   expect letter[3..6]
     == ["Bank pays $800 of at most $800", "  $449.99 to Roof", "  $350.01 to Youth"]
   expect letter[11..] == [
@@ -56,7 +56,7 @@ test "both caps can run out at once, and leave a bonus nothing" {
 }
 
 test "a sponsor who owes nothing gets a statement too" {
-  expect letter_to(0, gala([]))[3..] == [
+  expect letter_to(0, auction([]).night())[3..] == [
     "Bank pays $0 of at most $1,000",
     "",
     "Doubles gifts, adding up to $300 each: paid $0",
@@ -85,7 +85,7 @@ test "a line has the row that the pledges page shows, and the gift's own date" {
   doubling = sponsor("Bank", [`"percent": 100, "cap": 100`])
   current = night_of([doubling], [",,,", "00:30:05,Ann,5,roof"], "01:00")
   expect current.pledges[0].row.number == 3
-  expect letter_to(0, current).last() == "  Row 3, 2027-01-09 00:30:05, Roof, gift of $5: paid $5"
+  expect letter_to(0, current).last() == "  Row 3, 2027-03-07 00:30:05, Roof, gift of $5: paid $5"
 }
 
 test "a statement says that a match is for listed people, and names none of them" {
@@ -95,9 +95,9 @@ test "a statement says that a match is for listed people, and names none of them
     "  $400 to Youth",
     "",
     "Doubles gifts by 2 listed people: paid $600",
-    "  Row 2, 2027-01-08 19:00, Roof, gift of $200: paid $200",
-    "  Row 4, 2027-01-08 19:20, Youth, gift of $150: paid $150",
-    "  Row 6, 2027-01-08 19:40, Youth, gift of $400: paid $250 (offer's cap)",
+    "  Row 2, 2027-03-06 19:00, Roof, gift of $200: paid $200",
+    "  Row 4, 2027-03-06 19:20, Youth, gift of $150: paid $150",
+    "  Row 6, 2027-03-06 19:40, Youth, gift of $400: paid $250 (offer's cap)",
   ]
 }
 

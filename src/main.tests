@@ -10,28 +10,40 @@ import server/scenarios {
   start_command, write_file,
 }
 import ./samples {
-  appeal_text, gala_lines, gala_text, list_text, plain_gala_text, sponsor, staff_gala_text,
-  staff_lines, staff_match,
+  Sample, appeal_date, auction, auction_lines, gala, gala_match, list_text, sponsor, staff_lines,
+  staff_match, staff_party, supper,
 }
 
-const arguments = "appeal.json pledges.csv --at 2027-01-08T20:00"
-
-fn on_the_night(scene: fn()) {
-  offers =
-    appeal_text([sponsor("Bank", [`"percent": 100, "cap": 100`, `"bonus": 25, "at_donor": 3`])])
-  pledges = list_text(["19:00,Ann,30,Roof"])
+// Plays a scene on a machine that has the sample's two files, and no program running yet.
+fn on_the_night(sample: Sample, settings: [Str] = [], scene: fn()) {
+  appeal = sample.appeal_text()
   scenarios.run(
     main,
     autostart: false,
-    files: [("appeal.json", offers.bytes), ("pledges.csv", pledges.bytes)],
+    settings: settings,
+    files: [("appeal.json", appeal.bytes), ("pledges.csv", sample.list.bytes)],
     scene,
   )
 }
 
-fn start() -> HostProcess {
-  program = start_command(arguments, has_terminal: true)
-  expect shows(program, "Gala")
+// What the clock says as a program starts, unless its test gives another time.
+const usual_clock = "23:00"
+
+fn arguments(clock: Str = usual_clock) -> Text {
+  "appeal.json pledges.csv --at {appeal_date}T{clock}"
+}
+
+// Starts the display, and waits for its board.
+fn start(clock: Str = usual_clock) -> HostProcess {
+  program = start_command(arguments(clock), has_terminal: true)
+  expect shows(program, " HOST ")
   program
+}
+
+// Bank has $70 left to match, and a bonus that two more donors would win.
+fn supper_under_way() -> Sample {
+  bank = sponsor("Bank", [`"percent": 100, "cap": 100`, `"bonus": 25, "at_donor": 3`])
+  supper([bank], ["19:00,Ann,30,Roof"])
 }
 
 fn screen(program: HostProcess) -> Text {
@@ -46,7 +58,7 @@ fn shows(program: HostProcess, text: Str, patience: Duration = 3s) -> Bool {
 
 test "q quits, and Ctrl-C isn't a success" with scenarios {
   (key, code) = each(("q", 0), ("\x03", 130))
-  on_the_night(() => {
+  on_the_night(supper_under_way(), () => {
     program = start()
     program.type_text(key)
     expect program.wait_for_exit(1s) == code
@@ -54,19 +66,19 @@ test "q quits, and Ctrl-C isn't a success" with scenarios {
 }
 
 test "it says why it can't start" with scenarios {
-  on_the_night(() => {
+  on_the_night(supper_under_way(), () => {
     missing = run_command("gone.json pledges.csv")
     expect missing.exit_code == 1
     expect missing.stderr == "thermometer: gone.json: no such file or folder\n"
-    expect run_command(arguments).stderr.contains("can't use the terminal")
+    expect run_command(arguments()).stderr.contains("can't use the terminal")
   })
 }
 
 test "the screen follows the list, and the clock" with scenarios {
-  on_the_night(() => {
+  on_the_night(supper_under_way(), () => {
     program = start()
     expect shows(program, "6% of $1,000")
-    write_file("pledges.csv", list_text(["19:00,Ann,40,Roof", "20:00:10,Bo,5,Youth"]))
+    write_file("pledges.csv", list_text(["19:00,Ann,40,Roof", "23:00:10,Bo,5,Youth"]))
     expect shows(program, "8% of $1,000") and shows(program, " 0% of $500")
     scenarios.wait(9s)
     expect shows(program, "2% of $500")
@@ -76,7 +88,7 @@ test "the screen follows the list, and the clock" with scenarios {
 }
 
 test "o shows what each sponsor pays, and b goes back to the board" with scenarios {
-  on_the_night(() => {
+  on_the_night(supper_under_way(), () => {
     program = start()
     program.type_text("o")
     expect shows(program, "Bank pays $30")
@@ -86,7 +98,7 @@ test "o shows what each sponsor pays, and b goes back to the board" with scenari
 }
 
 test "+ and - change the size of the next gift" with scenarios {
-  on_the_night(() => {
+  on_the_night(supper_under_way(), () => {
     program = start()
     expect shows(program, "$100 → $170")
     program.type_text("-----+")
@@ -99,10 +111,10 @@ test "+ and - change the size of the next gift" with scenarios {
 // The simulator may pause a program for seconds at any file operation. These share the machine's
 // clock, since each rehearsal has a clock of its own.
 test "three volunteers can start a list and type at once" with scenarios {
-  on_the_night(() => {
+  on_the_night(supper_under_way(), () => {
     volunteers = simulate(only: [], () => {
       programs = List.filled_by(3, _ => start_command("appeal.json new.csv", has_terminal: true))
-      for program in programs { expect shows(program, "Gala", 1m) }
+      for program in programs { expect shows(program, "Supper", 1m) }
       for index, program in programs { program.type_text("a\r{1 << index}\rr\r") }
       expect becomes_true(1m, () => {
         // A save gives up if another program is paused in its turn, and the volunteer tries again.
@@ -123,7 +135,7 @@ test "three volunteers can start a list and type at once" with scenarios {
 }
 
 test "the second of two corrections to a pledge is refused" with scenarios {
-  on_the_night(() => {
+  on_the_night(supper_under_way(), () => {
     (first, second) = (start(), start())
     second.type_text("p\r\t9")
     expect shows(second, "309")
@@ -137,32 +149,13 @@ test "the second of two corrections to a pledge is refused" with scenarios {
 
 // The simulated clock starts just after 09:00 UTC.
 test "on the night itself, the clock is the hall's local time" with scenarios {
-  offers = appeal_text([])
-  scenarios.run(
-    main,
-    autostart: false,
-    settings: ["TZ=EST5"],
-    files: [("appeal.json", offers.bytes)],
-    () => {
-      expect shows(start_command("appeal.json new.csv", has_terminal: true), "2027-03-01 04:00")
-    },
-  )
+  on_the_night(supper(), settings: ["TZ=EST5"], () => {
+    expect shows(start_command("appeal.json new.csv", has_terminal: true), "2027-03-01 04:00")
+  })
 }
 
-fn after_the_gala(lines: [Str], scene: fn()) {
-  (offers, pledges) = (gala_text(), list_text(lines))
-  scenarios.run(
-    main,
-    autostart: false,
-    files: [("appeal.json", offers.bytes), ("pledges.csv", pledges.bytes)],
-    scene,
-  )
-}
-
-fn at_gala(clock: Str = "22:00") -> Text { "appeal.json pledges.csv --at 2027-03-06T{clock}" }
-
-fn statements_into(folder: Str, clock: Str = "22:00") -> CommandResult {
-  run_command("{at_gala(clock)} --statements {folder}")
+fn statements_into(folder: Str, clock: Str = usual_clock) -> CommandResult {
+  run_command("{arguments(clock)} --statements {folder}")
 }
 
 fn names_in(folder: Str) -> List<Text> {
@@ -179,7 +172,7 @@ fn paper(path: Str) -> Text { read_file(path) else panic("{path} is missing") }
 fn papers_in(folder: Str) -> List<Text> { names_in(folder).map(name => paper("{folder}/{name}")) }
 
 test "--statements writes four papers without a terminal, and says what's paid" with scenarios {
-  after_the_gala(gala_lines, () => {
+  on_the_night(auction(), () => {
     expect statements_into("out") == CommandResult {
       stdout: "sponsor-1.txt: Bank pays $1,000\nsponsor-2.txt: Dental pays $100\n",
     }
@@ -192,17 +185,16 @@ test "--statements writes four papers without a terminal, and says what's paid" 
     expect paper("out/sponsor-2.txt").contains("Dental pays $100\n  $100 to Youth\n")
     expect paper("out/causes.csv").contains("\nRoof,5000.00,900.00,649.99,1549.99\n")
     expect paper("out/donors.csv").contains("\nAnn Chen,2 3,600.01,500.00,100.01\n")
-    expect read_file("pledges.csv") == list_text(gala_lines)
+    expect read_file("pledges.csv") == list_text(auction_lines)
   })
 }
 
 test "after a correction, the papers need a new folder" with scenarios {
-  after_the_gala(gala_lines, () => {
+  on_the_night(auction(), () => {
     expect statements_into("out").exit_code == 0
     sent = papers_in("out")
 
-    program = start_command(at_gala(), has_terminal: true)
-    expect shows(program, "Gala")
+    program = start()
     program.type_text("p\x1b[H\r\t\t\x7f\x7f\x7f\x7fYouth\rq")
     expect program.wait_for_exit(3s) == 0
 
@@ -221,7 +213,7 @@ test "after a correction, the papers need a new folder" with scenarios {
 
 test "an empty folder, a file or a link is in the way too" with scenarios {
   name = each("empty", "pledges.csv", "link")
-  after_the_gala(gala_lines, () => {
+  on_the_night(auction(), () => {
     main_host().run_function(() => {
       io.make_folders("empty")
       file_details.make_symlink("nowhere", "link")
@@ -230,32 +222,32 @@ test "an empty folder, a file or a link is in the way too" with scenarios {
     refused = statements_into(name)
     expect refused.exit_code == 1 and refused.stderr.ends_with("{name}: it already exists\n")
     expect top_names() == ["appeal.json", "empty", "link", "pledges.csv"]
-    expect names_in("empty").is_empty() and read_file("pledges.csv") == list_text(gala_lines)
+    expect names_in("empty").is_empty() and read_file("pledges.csv") == list_text(auction_lines)
   })
 }
 
 test "no papers are written while a pledge is to fix or dated later" with scenarios {
-  after_the_gala(gala_lines + ["19:55,Cy,ten,Roof", "23:00,Di,50,Roof"], () => {
+  on_the_night(auction(auction_lines + ["19:55,Cy,ten,Roof", "23:30,Di,50,Roof"]), () => {
     refused = statements_into("out")
     expect refused.exit_code == 1 and refused.stdout == ""
     expect refused.stderr.lines() == [
       `row 8 is to fix: "ten" isn't an amount like 1,250.50`,
-      "row 9 is dated later: 2027-03-06 23:00",
+      "row 9 is dated later: 2027-03-06 23:30",
       "thermometer: nothing was written, since a missing gift can change what later ones drew",
     ]
 
-    expect statements_into("out", "23:00").exit_code == 1
+    expect statements_into("out", "23:30").exit_code == 1
     write_file("pledges.csv", paper("pledges.csv").replace("ten", "10") + "23:59,Ed,0,Roof\n")
     expect statements_into("out").exit_code == 1
     expect top_names() == ["appeal.json", "pledges.csv"]
 
-    expect statements_into("out", "23:00").exit_code == 0
+    expect statements_into("out", "23:30").exit_code == 0
     expect paper("out/causes.csv").contains("\nRoof,5000.00,960.00,649.99,1609.99\n")
   })
 }
 
 test "a list with only its headings gives statements for $0" with scenarios {
-  after_the_gala([], () => {
+  on_the_night(auction([]), () => {
     expect statements_into("out")
       == CommandResult { stdout: "sponsor-1.txt: Bank pays $0\nsponsor-2.txt: Dental pays $0\n" }
     expect paper("out/sponsor-1.txt").contains("0 of 3 donors")
@@ -265,7 +257,7 @@ test "a list with only its headings gives statements for $0" with scenarios {
 
 test "a file that's missing or can't be read is refused, and nothing is created" with scenarios {
   (name, other) = each(("appeal.json", "pledges.csv"), ("pledges.csv", "appeal.json"))
-  after_the_gala(gala_lines, () => {
+  on_the_night(auction(), () => {
     write_file(name, "oops")
     refused = statements_into("out")
     expect refused.exit_code == 1 and refused.stderr.starts_with("thermometer: {name}: ")
@@ -279,11 +271,11 @@ test "a file that's missing or can't be read is refused, and nothing is created"
 
 test "the papers appear whole or not at all, after a kill, a power cut or a disk fault"
     with scenarios {
-  after_the_gala(gala_lines, () => scenarios.check_all_or_nothing("{at_gala()} --statements out"))
+  on_the_night(auction(), () => scenarios.check_all_or_nothing("{arguments()} --statements out"))
 }
 
 test "a disk that fills up leaves nothing behind, and is reported" with scenarios {
-  after_the_gala(gala_lines, () => {
+  on_the_night(auction(), () => {
     expect statements_into("whole").exit_code == 0
     needed = papers_in("whole").sum(text => text.size)
     room = each(0, needed / 2, needed - 1)
@@ -297,20 +289,13 @@ test "a disk that fills up leaves nothing behind, and is reported" with scenario
 }
 
 test "of two runs into one folder, one writes all the papers and one is refused" with scenarios {
-  after_the_gala(gala_lines, () => {
+  on_the_night(auction(), () => {
     write_file("other.csv", list_text(["19:00,Cy,5,Youth"]))
     scenarios.check_concurrent(
-      "{at_gala()} --statements out",
-      "{at_gala().replace("pledges.csv", "other.csv")} --statements out",
+      "{arguments()} --statements out",
+      "{arguments().replace("pledges.csv", "other.csv")} --statements out",
       busy: ["busy"],
     )
-  })
-}
-
-fn at_the_staff_gala(bank_offer: Str, lines: [Str], scene: fn()) {
-  after_the_gala(lines, () => {
-    write_file("appeal.json", staff_gala_text(bank_offer))
-    scene()
   })
 }
 
@@ -329,8 +314,8 @@ test "a match that lists people pays on their gifts alone, within its other limi
     (staff_match(`"Cy Diaz", "cy  diaz"`), "$1,050 $975", "$300"),
     (staff_match(`"Cy Diaz", "Ann Chen", "Di Fox"`), "$1,250 $1,075", "$600"),
   )
-  at_the_staff_gala(offer, staff_lines, () => {
-    program = start_command(at_gala(), has_terminal: true)
+  on_the_night(staff_party(bank_offer: offer), () => {
+    program = start()
     expect shows_words(program, totals)
     program.type_text("o")
     expect shows_words(program, "Bank pays {bill}") and shows_words(program, "Dental pays $575")
@@ -338,8 +323,8 @@ test "a match that lists people pays on their gifts alone, within its other limi
 }
 
 test "the board and the offers page say whose gifts a match covers" with scenarios {
-  at_the_staff_gala(staff_match(), staff_lines, () => {
-    program = start_command(at_gala(), has_terminal: true)
+  on_the_night(staff_party(), () => {
+    program = start()
     expect shows_words(program, "Doubles gifts by Ann Chen") and shows_words(program, "Bo Reyes")
     program.type_text("o")
     expect shows_words(program, "Doubles gifts by Ann Chen or Bo Reyes")
@@ -347,16 +332,16 @@ test "the board and the offers page say whose gifts a match covers" with scenari
 }
 
 test "the next gift is from someone who isn't listed" with scenarios {
-  at_the_staff_gala(staff_match(), staff_lines[..4], () => {
-    program = start_command(at_gala(), has_terminal: true)
+  on_the_night(staff_party(staff_lines[..4]), () => {
+    program = start()
     expect shows_words(program, "$950 $525") and shows_words(program, "$250 left")
     expect shows_words(program, "$100 → $150 $100 → $150")
   })
 }
 
 test "a gift that's corrected to a listed person's draws the match in its turn" with scenarios {
-  at_the_staff_gala(staff_match(), staff_lines, () => {
-    program = start_command(at_gala(), has_terminal: true)
+  on_the_night(staff_party(), () => {
+    program = start()
     expect shows_words(program, "$950 $1,375")
     program.type_text("p\x1b[H\x1b[B\r\x15Bo Reyes\rb")
     expect shows_words(program, "$1,250 $1,075")
@@ -374,22 +359,12 @@ test "it doesn't start if donors is empty, names nobody or is on a bonus" with s
     (on_a_bonus + `"at_donor": 2`, "a bonus can't have donors"),
     (on_a_bonus + `"at_total": 500`, "a bonus can't have donors"),
   )
-  at_the_staff_gala(offer, staff_lines, () => {
-    expect run_command(at_gala()) == CommandResult {
+  on_the_night(staff_party(bank_offer: offer), () => {
+    expect run_command(arguments()) == CommandResult {
       exit_code: 1,
       stderr: "thermometer: appeal.json: Bank, offer 1: {reason}\n",
     }
   })
-}
-
-fn at_the_plain_gala(list: Str, limits: Str = "", scene: fn()) {
-  offers = plain_gala_text(limits)
-  scenarios.run(
-    main,
-    autostart: false,
-    files: [("appeal.json", offers.bytes), ("pledges.csv", list.bytes)],
-    scene,
-  )
 }
 
 test "a list in which ditto marks join lines is refused, even if one has a typo" with scenarios {
@@ -400,23 +375,26 @@ test "a list in which ditto marks join lines is refused, even if one has a typo"
     (list_text(["19:00,Ann,100,Roof", `19:01,Bo,2OO,"`, `19:02,Cy,300,"`]), 3),
     (list_text([`19:01,",200,Roof`, `19.02,",300,Roof`]), 2),
   )
-  at_the_plain_gala(list, () => {
+  on_the_night(gala().with_list(list), () => {
     refusal = CommandResult {
       exit_code: 1,
       stderr: "thermometer: pledges.csv: a quote in row {row} joins it to the pledges below it\n",
     }
 
-    expect statements_into("out", "23:00") == refusal and run_command(at_gala("23:00")) == refusal
+    expect statements_into("out") == refusal and run_command(arguments()) == refusal
     expect top_names() == ["appeal.json", "pledges.csv"]
   })
 }
 
 test "a pledge with an address of two lines counts" with scenarios {
   address = "\"12 High St\nFlat 2, Leeds, LS1, UK\""
-  at_the_plain_gala("time,donor,amount,cause,note\n19:00,Ann,100,Roof,{address}\n", () => {
-    expect statements_into("out", "23:00").exit_code == 0
-    expect paper("out/causes.csv").contains("\nRoof,5000.00,100.00,100.00,200.00\n")
-  })
+  on_the_night(
+    gala().with_list("time,donor,amount,cause,note\n19:00,Ann,100,Roof,{address}\n"),
+    () => {
+      expect statements_into("out").exit_code == 0
+      expect paper("out/causes.csv").contains("\nRoof,5000.00,100.00,100.00,200.00\n")
+    },
+  )
 }
 
 // Adds a line as a simple program does, to the file that it opened before it waited for the lock.
@@ -437,46 +415,35 @@ fn wait_for_replacement() {
   while not top_names().any(name => name.starts_with(".")) { expect Clock.monotonic() < deadline }
 }
 
-test "a stop during a save keeps both its pledge and another program's" with scenarios {
-  old_list = list_text(List.filled(300, "19:00,Ann,100,Roof"))
-  (keys, saved, total) = each(
-    ("aCy\r300\rRoof\t23:00", old_list + "23:00,Cy,300,Roof\n", "31400.00"),
-    ("p\r\t\x15150", old_list.trim_suffix("100,Roof\n") + "150,Roof\n", "31150.00"),
+// Opens the form on a list of this many pledges from Ann, and leaves just Enter to be pressed.
+// `scene` is given the pledges that the list should then have.
+fn about_to_save(count: Size = 1, scene: fn(HostProcess, [Str])) {
+  listed = List<Str>.filled(count, "19:00,Ann,100,Roof")
+  (typed, saved) = each(
+    ("aCy\r300\rRoof\t23:00", listed + ["23:00,Cy,300,Roof"]),
+    ("p\r\t\x15150", listed[1..] + ["19:00,Ann,150,Roof"]),
   )
-  signal: unix.SignalKind = each(:term, :hup)
-  at_the_plain_gala(old_list, () => {
-    program = start_command(at_gala("23:00"), has_terminal: true)
-    expect shows(program, "Gala")
-    program.type_text(keys)
+  on_the_night(gala(listed), () => {
+    program = start()
+    program.type_text(typed)
     expect shows(program, "esc cancel")
+    scene(program, saved)
+  })
+}
 
+test "a stop during a save keeps both its pledge and another program's" with scenarios {
+  signal: unix.SignalKind = each(:term, :hup)
+  about_to_save(300, (program, pledges) => {
     program.type_text("\r")
     wait_for_replacement()
     add_from_the_web()
     program.signal(signal)
     expect program.wait_for_exit(3s) == Int(signal.exit_code())
 
-    expect paper("pledges.csv") == "{saved}{web_pledge}\n"
-    expect statements_into("out", "23:00").exit_code == 0
-    expect paper("out/causes.csv").contains(",{total}\n")
-  })
-}
-
-// Opens the form on a list that has Ann's pledge, and leaves just Enter to be pressed. `scene` is
-// given the pledges that the list should then have.
-fn about_to_save(scene: fn(HostProcess, [Str])) {
-  ann = "19:00,Ann,100,Roof"
-  is_new = each(true, false)
-  at_the_plain_gala(list_text([ann]), () => {
-    program = start_command(at_gala("23:00"), has_terminal: true)
-    expect shows(program, "Gala")
-    program.type_text(if is_new { "aCy\r300\rRoof\t23:00" } else { "p\r\t\x15150" })
-    expect shows(program, "esc cancel")
-    if is_new {
-      scene(program, [ann, "23:00,Cy,300,Roof"])
-    } else {
-      scene(program, ["19:00,Ann,150,Roof"])
-    }
+    expect paper("pledges.csv") == list_text(pledges + [web_pledge])
+    expect statements_into("out").exit_code == 0
+    raised = if pledges.has("23:00,Cy,300,Roof") { "31400.00" } else { "31150.00" }
+    expect paper("out/causes.csv").contains(",{raised}\n")
   })
 }
 
@@ -536,9 +503,8 @@ test "a program that follows README.md's advice keeps its line, wherever a save 
 }
 
 test "a stop waits for a save that other programs hold up for as long as they may" with scenarios {
-  at_the_plain_gala(list_text(["19:00,Ann,100,Roof"]), () => {
-    program = start_command(at_gala("23:00"), has_terminal: true)
-    expect shows(program, "Gala")
+  on_the_night(gala(["19:00,Ann,100,Roof"]), () => {
+    program = start()
     main_host().run_function(() => {
       _lock = io.lock("pledges.csv")
       program.type_text("p\r\t\x15150\r")
@@ -567,16 +533,16 @@ test "if a save fails while the program is stopping, it says so as it exits" wit
 
 test "a 12-hour time is marked to fix, and takes no match until it's corrected" with scenarios {
   (corrected, totals) = each(("22:15", "$1,200 $500"), ("2027-03-06 10:15", "$700 $1,000"))
-  list = list_text(["20:00,Ann,600,Roof", "10:15,Bo,500,Youth"])
-  at_the_plain_gala(list, `, "until": "21:00"`, () => {
+  sample = gala(["20:00,Ann,600,Roof", "10:15,Bo,500,Youth"], [gala_match + `, "until": "21:00"`])
+  on_the_night(sample, () => {
     advice = "use the 24-hour clock or give the date"
-    refused = statements_into("out", "23:00")
+    refused = statements_into("out")
     expect refused.exit_code == 1 and refused.stderr.starts_with("row 3 is to fix: {advice}")
 
-    program = start_command(at_gala("23:00"), has_terminal: true)
+    program = start()
     expect shows_words(program, "$1,200 $0") and shows(program, "1 pledge to fix")
     program.type_text("p\r\t\t\t\r")
-    expect shows(program, "Can't save: {advice}") and read_file("pledges.csv") == list
+    expect shows(program, "Can't save: {advice}") and read_file("pledges.csv") == sample.list
 
     program.type_text("\x15{corrected}\rb")
     expect shows_words(program, totals) and not screen(program).contains("to fix")
@@ -584,22 +550,23 @@ test "a 12-hour time is marked to fix, and takes no match until it's corrected" 
 }
 
 test "a pledge's time needs its date from 05:00 to 12:59:59" with scenarios {
-  times: [Str] = ["04:59:59", "05:00", "12:59:59", "13:00"]
-  at_the_plain_gala(list_text([]) + times.map(time => "{time},Ann,100,Roof\n").join(""), () => {
-    expect statements_into("out", "23:00").stderr.lines().first_items(3) == [
+  lines: [Str] = [
+    "04:59:59,Ann,100,Roof", "05:00,Ann,100,Roof", "12:59:59,Ann,100,Roof", "13:00,Ann,100,Roof",
+  ]
+  on_the_night(gala(lines), () => {
+    expect statements_into("out").stderr.lines().first_items(3) == [
       "row 2 is dated later: 2027-03-07 04:59:59",
       "row 3 is to fix: use the 24-hour clock or give the date, as in 17:00 or 2027-03-06 05:00",
       "row 4 is to fix: use the 24-hour clock or give the date, as in 00:59:59 or 2027-03-06 12:59:59",
     ]
 
-    expect shows_words(start_command(at_gala("23:00"), has_terminal: true), "$200 $0")
+    expect shows_words(start(), "$200 $0")
   })
 }
 
 test "at a morning event, the time that's filled in has its date" with scenarios {
-  at_the_plain_gala(list_text([]), () => {
-    program = start_command(at_gala("10:15"), has_terminal: true)
-    expect shows(program, "Gala")
+  on_the_night(gala(), () => {
+    program = start("10:15")
     program.type_text("aBo\r500\rRoof\r")
     expect shows_words(program, "$1,000 $0") and not screen(program).contains("to fix")
     expect paper("pledges.csv").lines()[1].starts_with("2027-03-06 10:15")
@@ -607,14 +574,14 @@ test "at a morning event, the time that's filled in has its date" with scenarios
 }
 
 test "a listed person draws the match whatever their accents and apostrophes" with scenarios {
-  listed = `, "donors": ["Sean O'Neil", "José Ruiz", "İpek Demir", "Işık Yılmaz"]`
+  offer = staff_match(`"Sean O'Neil", "José Ruiz", "İpek Demir", "Işık Yılmaz"`)
   names = ["Sean O’Neil", "Jose Ruiz", "ipek demir", "IŞIK YILMAZ", "Sean ONeil", "Sean Neil"]
   list = list_text([]) + names.map(name => "19:00,{name},100,Roof\n").join("")
-  at_the_plain_gala(list, listed, () => {
-    expect statements_into("out", "23:00").stdout == "sponsor-1.txt: Bank pays $500\n"
+  on_the_night(gala(offers: [offer]).with_list(list), () => {
+    expect statements_into("out").stdout == "sponsor-1.txt: Bank pays $500\n"
     expect paper("out/donors.csv").contains("\nSean O’Neil,2 6,200.00,200.00,0.00\n")
 
-    program = start_command(at_gala("23:00"), has_terminal: true)
+    program = start()
     expect shows_words(program, "$1,100 $0") and shows_words(program, "from 5 donors")
     program.type_text("aAnon.\r100\rRoof\r".repeat(2))
     expect shows_words(program, "$1,300 $0") and shows_words(program, "from 7 donors")

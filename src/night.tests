@@ -1,7 +1,7 @@
 import time { TimeOfDay }
 import ./money { dollars }
 import ./pledge_list { Entry }
-import ./samples { appeal_text, at, night_of, sponsor }
+import ./samples { at, night_of, sponsor, supper }
 import ./tally { Fund }
 
 fn doubling() -> Text { sponsor("Bank", [`"percent": 100, "cap": 100`]) }
@@ -57,9 +57,7 @@ test "a name that was pasted with another kind of space is the same donor" {
   expect night.donor_count == 1 and night.raised() == 2
 }
 
-fn night_from(list: Str) -> Night {
-  Night.new(Appeal.parse(appeal_text([])), pledge_list.rows(list), at("20:00"))
-}
+fn night_from(list: Str) -> Night { supper().with_list(list).night() }
 
 test "an amount without quotes counts in full or is marked to fix, in any order of columns" (
   amount: Amount,
@@ -109,15 +107,15 @@ test "a pledge has the time that was typed, if that has its date or is from 13:0
   clock: TimeOfDay,
 ) {
   hour = each(0..24)
-  date = if 5 <= hour <= 12 { "2027-01-08 " } else { each("", "2027-01-08 ") }
+  date = if 5 <= hour <= 12 { "2027-03-06 " } else { each("", "2027-03-06 ") }
   typed = "{date}{clock_with(hour, clock)}"
-  night = night_of([], ["{typed},Ann,5,Roof"], "2027-01-10 00:00")
+  night = night_of([], ["{typed},Ann,5,Roof"], "2027-03-08 00:00")
   expect night.arrivals.map(arrival => arrival.gift.at) == [at(typed)]
 }
 
 test "an offer's times and a withdrawn pledge's need no date in the morning" {
   bank = sponsor("Bank", [`"percent": 100, "cap": 100, "from": "10:00", "until": "11:00"`])
-  night = night_of([bank], ["10:15,Ann,0,Roof", "2027-01-08 10:15,Bo,5,Roof"])
+  night = night_of([bank], ["10:15,Ann,0,Roof", "2027-03-06 10:15,Bo,5,Roof"])
   expect night.pledges[0].standing == :withdrawn and night.raised() == 10
 }
 

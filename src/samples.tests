@@ -1,12 +1,14 @@
-// Builds the nights that tests look at.
+// The nights that tests look at. Each has a title of its own, and all are on the same date.
 import time { Date }
 import ./appeal { Appeal }
 import ./night { Night }
 import ./pledge_list
 import ./wall_time { WallTime }
 
+pub const appeal_date = Date { year: 2027, month: 3, day: 6 }
+
 pub fn at(clock: Str) -> WallTime {
-  WallTime.parse(clock, Date { year: 2027, month: 1, day: 8 }) else panic("that isn't a time")
+  WallTime.parse(clock, appeal_date) else panic("that isn't a time")
 }
 
 // Each offer is given as its JSON fields.
@@ -15,25 +17,51 @@ pub fn sponsor(name: Str, offers: [Str], cap: Str = "null") -> Text {
   `{"name": "` + name + `", "cap": ` + cap + `, "offers": [` + written + "]}"
 }
 
-pub fn appeal_text(sponsors: [Text]) -> Text {
-  causes = `[{"name": "Roof", "goal": 1000}, {"name": "Youth", "goal": 500}]`
-  `{"title": "Gala", "date": "2027-01-08", "causes": `
-    + causes
-    + `, "sponsors": [`
-    + sponsors.join(", ")
-    + "]}"
-}
-
 pub fn list_text(lines: [Str]) -> Text {
   "time,donor,amount,cause\n" + lines.map(line => "{line}\n").join("")
 }
 
-pub fn night_of(sponsors: [Text], lines: [Str], clock: Str = "20:00") -> Night {
-  Night.new(Appeal.parse(appeal_text(sponsors)), pledge_list.rows(list_text(lines)), at(clock))
+// What a night's two files hold. Its causes are Roof and Youth.
+pub data Sample { title: Text, roof_goal: Int, youth_goal: Int, sponsors: List<Text>, list: Text }
+
+pub fn Sample.appeal_text(self) -> Text {
+  """
+    \{
+      "title": "{@title}",
+      "date": "{appeal_date}",
+      "causes": [\{"name": "Roof", "goal": {@roof_goal}}, \{"name": "Youth", "goal": {@youth_goal}}],
+      "sponsors": [{@sponsors.join(", ")}]
+    }
+    """
 }
 
-// The night that the papers are tested on.
-pub fn gala_text(bank_cap: Int = 1_000) -> Text {
+pub fn Sample.night(self, clock: Str = "20:00") -> Night {
+  Night.new(Appeal.parse(@appeal_text()), pledge_list.rows(@list), at(clock))
+}
+
+// For a list that has other headings.
+pub fn Sample.with_list(self, list: Str) -> Sample { Sample { ..self, list } }
+
+// The supper has small goals, and whatever sponsors a test gives it.
+pub fn supper(sponsors: [Text] = [], lines: [Str] = []) -> Sample {
+  Sample { title: "Supper", roof_goal: 1_000, youth_goal: 500, sponsors, list: list_text(lines) }
+}
+
+// At the gala, Bank is the only sponsor.
+pub fn gala(lines: [Str] = [], offers: [Str] = [gala_match]) -> Sample {
+  Sample {
+    title: "Gala",
+    roof_goal: 5_000,
+    youth_goal: 5_000,
+    sponsors: [sponsor("Bank", offers)],
+    list: list_text(lines),
+  }
+}
+
+pub const gala_match = `"percent": 100, "cap": 600`
+
+// The auction reaches every kind of limit, so the papers are tested on it.
+pub fn auction(lines: [Str] = auction_lines, bank_cap: Int = 1_000) -> Sample {
   bank = sponsor(
     "Bank",
     [`"percent": 100, "cap": 800, "per_gift": 300`, `"bonus": 400, "at_donor": 3`],
@@ -43,18 +71,16 @@ pub fn gala_text(bank_cap: Int = 1_000) -> Text {
     `"percent": 50, "cap": 100, "cause": "Youth"`,
     `"bonus": 250, "at_total": 5000`,
   ])
-  gala_with(bank, dental)
+  Sample {
+    title: "Auction",
+    roof_goal: 5_000,
+    youth_goal: 2_000,
+    sponsors: [bank, dental],
+    list: list_text(lines),
+  }
 }
 
-fn gala_with(bank: Str, dental: Str) -> Text {
-  causes = `[{"name": "Roof", "goal": 5000}, {"name": "Youth", "goal": 2000}]`
-  `{"title": "Gala", "date": "2027-03-06", "causes": `
-    + causes
-    + `, "sponsors": [`
-    + "{bank}, {dental}]}"
-}
-
-pub const gala_lines: [Str] = [
+pub const auction_lines: [Str] = [
   "19:00,Ann Chen,500,Roof",
   "19:20,ann chen,100.01,Youth",
   `19:10,"Fay, Jr",250,Youth`,
@@ -63,18 +89,19 @@ pub const gala_lines: [Str] = [
   "19:50,,20,Youth",
 ]
 
-pub fn gala(lines: [Str] = gala_lines, bank_cap: Int = 1_000) -> Night {
-  rows = pledge_list.rows(list_text(lines))
-  Night.new(Appeal.parse(gala_text(bank_cap)), rows, at("2027-03-06 22:00"))
+// At the staff party, Bank matches its own people's gifts, and Dental adds half to anyone's.
+pub fn staff_party(lines: [Str] = staff_lines, bank_offer: Str = staff_match()) -> Sample {
+  Sample {
+    title: "Staff party",
+    roof_goal: 5_000,
+    youth_goal: 2_000,
+    sponsors: [sponsor("Bank", [bank_offer]), sponsor("Dental", [`"percent": 50, "cap": 1000`])],
+    list: list_text(lines),
+  }
 }
 
-// Bank's offer on the night that's used to test a match for a sponsor's own people.
 pub fn staff_match(names: Str = `"Ann Chen", "Bo Reyes"`) -> Text {
   `"percent": 100, "cap": 600, "donors": [` + names + "]"
-}
-
-pub fn staff_gala_text(bank_offer: Str) -> Text {
-  gala_with(sponsor("Bank", [bank_offer]), sponsor("Dental", [`"percent": 50, "cap": 1000`]))
 }
 
 pub const staff_lines: [Str] = [
@@ -85,9 +112,7 @@ pub const staff_lines: [Str] = [
   "19:40,ann chen,400,Youth",
 ]
 
-// A night on which Bank's one offer doubles gifts up to $600. `limits` has more of its JSON fields.
-pub fn plain_gala_text(limits: Str = "") -> Text {
-  causes = `[{"name": "Roof", "goal": 5000}, {"name": "Youth", "goal": 5000}]`
-  bank = sponsor("Bank", [`"percent": 100, "cap": 600` + limits])
-  `{"title": "Gala", "date": "2027-03-06", "causes": ` + causes + `, "sponsors": [` + "{bank}]}"
+// Most tests of the rules need only the supper's Night.
+pub fn night_of(sponsors: [Text], lines: [Str], clock: Str = "20:00") -> Night {
+  supper(sponsors, lines).night(clock)
 }

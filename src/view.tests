@@ -3,7 +3,7 @@ import io
 import sim
 import system { FakeDisk }
 import time { Date, TimeOfDay }
-import ./samples { appeal_text, at, list_text, sponsor }
+import ./samples { appeal_date, at, list_text, sponsor, supper }
 import ./wall_time { WallTime }
 
 with Fs, Disk, FileInfo, FileControl = FakeDisk.new()
@@ -15,7 +15,7 @@ const back_tab = "\x1b[Z"
 type Seat { app: App, session: ui.Session }
 
 fn Seat.new(lines: [Str], size: (Int, Int) = (80, 24)) -> Seat {
-  io.save("appeal.json", appeal_text([sponsor("Bank", [`"percent": 100, "cap": 100`])]))
+  io.save("appeal.json", supper([sponsor("Bank", [`"percent": 100, "cap": 100`])]).appeal_text())
   io.save("pledges.csv", list_text(lines))
   Seat {
     app: App.new(Desk.open("appeal.json", "pledges.csv", at("20:00:07"))),
@@ -64,7 +64,7 @@ test "a pledge takes a name, an amount and a cause's first letter" {
 
 test "letters that fit two causes don't choose one" {
   var seat = Seat.new([])
-  io.save("appeal.json", appeal_text([]).replace("Youth", "Roof garden"))
+  io.save("appeal.json", supper().appeal_text().replace("Youth", "Roof garden"))
   seat.app.desk.refresh(at("20:00"))
   expect seat.press("a\r5\rro\r").text().contains(`there's no cause called "ro"`)
   _ = seat.press("of\r")
@@ -116,7 +116,7 @@ test "no keys break a screen of any size" (
 test "what the screen promises at this second is what a pledge typed at this second gets" {
   var seat = Seat.new(["19:00,Ann,40,Roof"])
   window = `"bonus": 25, "at_total": 100, "from": "20:00:07", "until": "20:00:08"`
-  io.save("appeal.json", appeal_text([sponsor("Lee", [window])]))
+  io.save("appeal.json", supper([sponsor("Lee", [window])]).appeal_text())
   seat.app.desk.refresh(at("20:00:07"))
   expect seat.press("o").text().contains("$25 left, ends in 0:01")
 
@@ -162,7 +162,7 @@ test "a correction is refused if its row has gained cells since the form was ope
 fn at_the_last_second() -> Seat {
   var seat = Seat.new([])
   offer = `"percent": 100, "cap": 999, "until": "20:00:08"`
-  io.save("appeal.json", appeal_text([sponsor("Bank", [offer])]))
+  io.save("appeal.json", supper([sponsor("Bank", [offer])]).appeal_text())
   seat.app.desk.refresh(at("20:00:07"))
   seat
 }
@@ -207,7 +207,7 @@ test "a pledge's time isn't taken until it has an amount and a cause" {
 }
 
 test "a time that the form fills in is read back as that time" (date: Date, clock: TimeOfDay) {
-  day = each(Date { year: 2027, month: 1, day: 8 }, Date { year: 2027, month: 1, day: 9 }, date)
+  day = each(appeal_date, Date { ..appeal_date, day: appeal_date.day + 1 }, date)
   now = WallTime.on(day, clock)
   var seat = Seat.new([])
   seat.app.desk.refresh(now)
@@ -219,7 +219,7 @@ test "a time that the form fills in is read back as that time" (date: Date, cloc
 test "the heading's clock has no date on the morning of the appeal" {
   var seat = Seat.new([])
   seat.app.desk.refresh(at("10:15"))
-  expect seat.press("").text().lines()[0].words().list() == ["Gala", "10:15"]
+  expect seat.press("").text().lines()[0].words().list() == ["Supper", "10:15"]
 }
 
 test "an amount of 0 withdraws a row that has no cause" {
@@ -239,7 +239,7 @@ const with_tables = "time,donor,cause,amount,table\n"
 // A night with no sponsors, on a list in any layout.
 fn Seat.with_list(text: Str) -> Seat {
   var seat = Seat.new([])
-  io.save("appeal.json", appeal_text([]))
+  io.save("appeal.json", supper().appeal_text())
   io.save("pledges.csv", text)
   seat.app.desk.refresh(at("20:00:07"))
   seat
