@@ -3,6 +3,7 @@ import ./gift { Gift }
 import ./model { Cents, Few, Second, SmallRow, SmallSponsor }
 import ./pledge_list
 import ./samples { at, night_of, sponsor }
+import ./screens { squeezed }
 
 fn drawn(night: Night, size: (Int, Int) = (80, 22), elapsed: Duration = 0s) -> Text {
   var session = ui.Session.new(size)
@@ -97,7 +98,7 @@ test "a gift is shown with its own donor and match, wherever it is in the list" 
 }
 
 fn has_line(screen: Str, words: [Text]) -> Bool {
-  screen.lines().any(line => line.words().list().join(" ").starts_with(words.join(" ")))
+  screen.lines().any(line => squeezed(line).starts_with(words.join(" ")))
 }
 
 test "the board's figures agree with the model, for any list" (

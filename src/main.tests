@@ -9,10 +9,12 @@ import server/scenarios {
   CommandResult, HostProcess, becomes_true, main_host, read_file, remove_file, run_command,
   start_command, write_file,
 }
+import ./keys { backspace, clear, ctrl_c, down, enter, home, new_amount, new_pledge, tab }
 import ./samples {
   Sample, appeal_date, auction, auction_lines, gala, gala_match, list_text, sponsor, staff_lines,
   staff_match, staff_party, supper,
 }
+import ./screens { squeezed }
 
 // Plays a scene on a machine that has the sample's two files, and no program running yet.
 fn on_the_night(sample: Sample, settings: [Str] = [], scene: fn()) {
@@ -57,7 +59,7 @@ fn shows(program: HostProcess, text: Str, patience: Duration = 3s) -> Bool {
 }
 
 test "q quits, and Ctrl-C isn't a success" with scenarios {
-  (key, code) = each(("q", 0), ("\x03", 130))
+  (key, code) = each(("q", 0), (ctrl_c, 130))
   on_the_night(supper_under_way(), () => {
     program = start()
     program.type_text(key)
@@ -115,11 +117,14 @@ test "three volunteers can start a list and type at once" with scenarios {
     volunteers = simulate(only: [], () => {
       programs = List.filled_by(3, _ => start_command("appeal.json new.csv", has_terminal: true))
       for program in programs { expect shows(program, "Supper", 1m) }
-      for index, program in programs { program.type_text("a\r{1 << index}\rr\r") }
+      for index, program in programs {
+        program.type_text(new_pledge("", "{1 << index}", "r") + enter)
+      }
+
       expect becomes_true(1m, () => {
         // A save gives up if another program is paused in its turn, and the volunteer tries again.
         for program in programs {
-          if screen(program).contains("it's busy") { program.type_text("\r") }
+          if screen(program).contains("it's busy") { program.type_text(enter) }
         }
 
         programs.all(program => screen(program).contains("$39 raised"))
@@ -137,11 +142,11 @@ test "three volunteers can start a list and type at once" with scenarios {
 test "the second of two corrections to a pledge is refused" with scenarios {
   on_the_night(supper_under_way(), () => {
     (first, second) = (start(), start())
-    second.type_text("p\r\t9")
+    second.type_text("p{enter}{tab}9")
     expect shows(second, "309")
-    first.type_text("p\r\t0\r")
+    first.type_text("p{enter}{tab}0{enter}")
     expect shows(first, "$300")
-    second.type_text("\r")
+    second.type_text(enter)
     expect shows(second, "someone else has changed")
     expect read_file("pledges.csv") == list_text(["19:00,Ann,300,Roof"])
   })
@@ -195,7 +200,7 @@ test "after a correction, the papers need a new folder" with scenarios {
     sent = papers_in("out")
 
     program = start()
-    program.type_text("p\x1b[H\r\t\t\x7f\x7f\x7f\x7fYouth\rq")
+    program.type_text("p{home}{enter}{tab}{tab}{backspace.repeat(4)}Youth{enter}q")
     expect program.wait_for_exit(3s) == 0
 
     expect statements_into("out") == CommandResult {
@@ -301,9 +306,10 @@ test "of two runs into one folder, one writes all the papers and one is refused"
 
 // Whether a line of the screen comes to have these words, however they're spaced.
 fn shows_words(program: HostProcess, words: Str) -> Bool {
-  becomes_true(3s, () => screen(program)
-    .lines()
-    .any(line => { " {line.words().list().join(" ")} ".contains(" {words} ") }))
+  becomes_true(
+    3s,
+    () => screen(program).lines().any(line => " {squeezed(line)} ".contains(" {words} ")),
+  )
 }
 
 test "a match that lists people pays on their gifts alone, within its other limits" with scenarios {
@@ -343,7 +349,7 @@ test "a gift that's corrected to a listed person's draws the match in its turn" 
   on_the_night(staff_party(), () => {
     program = start()
     expect shows_words(program, "$950 $1,375")
-    program.type_text("p\x1b[H\x1b[B\r\x15Bo Reyes\rb")
+    program.type_text("p{home}{down}{enter}{clear}Bo Reyes{enter}b")
     expect shows_words(program, "$1,250 $1,075")
     program.type_text("o")
     expect shows_words(program, "Bank pays $600")
@@ -420,8 +426,8 @@ fn wait_for_replacement() {
 fn about_to_save(count: Size = 1, scene: fn(HostProcess, [Str])) {
   listed = List<Str>.filled(count, "19:00,Ann,100,Roof")
   (typed, saved) = each(
-    ("aCy\r300\rRoof\t23:00", listed + ["23:00,Cy,300,Roof"]),
-    ("p\r\t\x15150", listed[1..] + ["19:00,Ann,150,Roof"]),
+    (new_pledge("Cy", "300", "Roof") + "{tab}23:00", listed + ["23:00,Cy,300,Roof"]),
+    (new_amount("150"), listed[1..] + ["19:00,Ann,150,Roof"]),
   )
   on_the_night(gala(listed), () => {
     program = start()
@@ -434,7 +440,7 @@ fn about_to_save(count: Size = 1, scene: fn(HostProcess, [Str])) {
 test "a stop during a save keeps both its pledge and another program's" with scenarios {
   signal: unix.SignalKind = each(:term, :hup)
   about_to_save(300, (program, pledges) => {
-    program.type_text("\r")
+    program.type_text(enter)
     wait_for_replacement()
     add_from_the_web()
     program.signal(signal)
@@ -455,7 +461,7 @@ fn at_any_point_of_a_save(program: HostProcess, interfere: concurrent fn()) -> B
     operation,
     10ms,
     () => {
-      program.type_text("\r")
+      program.type_text(enter)
       _ = becomes_true(200ms, () => not screen(program).contains("esc cancel"))
     },
     _ => interfere(),
@@ -507,7 +513,7 @@ test "a stop waits for a save that other programs hold up for as long as they ma
     program = start()
     main_host().run_function(() => {
       _lock = io.lock("pledges.csv")
-      program.type_text("p\r\t\x15150\r")
+      program.type_text(new_amount("150") + enter)
       _ = tasks.sleep(100ms)
       program.signal(:term)
       _ = tasks.sleep(4.8s)
@@ -523,9 +529,9 @@ test "a stop waits for a save that other programs hold up for as long as they ma
 test "if a save fails while the program is stopping, it says so as it exits" with scenarios {
   about_to_save((program, _) => main_host().run_function(() => {
     _lock = io.lock("pledges.csv")
-    program.type_text("\r")
+    program.type_text(enter)
     _ = tasks.sleep(100ms)
-    if each(true, false) { program.signal(:term) } else { program.type_text("\x03") }
+    if each(true, false) { program.signal(:term) } else { program.type_text(ctrl_c) }
     expect program.wait_for_exit(6s) is some(143 | 130)
     expect screen(program).starts_with("thermometer: a pledge may not be saved: ")
   }))
@@ -541,10 +547,10 @@ test "a 12-hour time is marked to fix, and takes no match until it's corrected" 
 
     program = start()
     expect shows_words(program, "$1,200 $0") and shows(program, "1 pledge to fix")
-    program.type_text("p\r\t\t\t\r")
+    program.type_text("p{enter}{tab}{tab}{tab}{enter}")
     expect shows(program, "Can't save: {advice}") and read_file("pledges.csv") == sample.list
 
-    program.type_text("\x15{corrected}\rb")
+    program.type_text("{clear}{corrected}{enter}b")
     expect shows_words(program, totals) and not screen(program).contains("to fix")
   })
 }
@@ -567,7 +573,7 @@ test "a pledge's time needs its date from 05:00 to 12:59:59" with scenarios {
 test "at a morning event, the time that's filled in has its date" with scenarios {
   on_the_night(gala(), () => {
     program = start("10:15")
-    program.type_text("aBo\r500\rRoof\r")
+    program.type_text(new_pledge("Bo", "500", "Roof") + enter)
     expect shows_words(program, "$1,000 $0") and not screen(program).contains("to fix")
     expect paper("pledges.csv").lines()[1].starts_with("2027-03-06 10:15")
   })
@@ -583,7 +589,7 @@ test "a listed person draws the match whatever their accents and apostrophes" wi
 
     program = start()
     expect shows_words(program, "$1,100 $0") and shows_words(program, "from 5 donors")
-    program.type_text("aAnon.\r100\rRoof\r".repeat(2))
+    program.type_text((new_pledge("Anon.", "100", "Roof") + enter).repeat(2))
     expect shows_words(program, "$1,300 $0") and shows_words(program, "from 7 donors")
     expect paper("pledges.csv").starts_with(list) and paper("pledges.csv").count(",Anon.,") == 2
   })

@@ -1,4 +1,5 @@
 import ./samples { at, night_of, sponsor }
+import ./screens { squeezed }
 
 // The page's lines that have words, with single spaces.
 fn page_lines(night: Night) -> List<Text> {
@@ -6,9 +7,7 @@ fn page_lines(night: Night) -> List<Text> {
   drawn = session
     .render((edit provider) => with ui.View = edit provider { page(night, at("20:00")) })
     .text()
-  drawn.lines()
-    .filter(line => line.bytes.any(byte => byte.is_letter()))
-    .map(line => line.words().list().join(" "))
+  drawn.lines().filter(line => line.bytes.any(byte => byte.is_letter())).map(line => squeezed(line))
 }
 
 test "the page has each sponsor's bill, and where each of their offers stands" {
