@@ -47,6 +47,12 @@ pub fn supper(sponsors: [Text] = [], lines: [Str] = []) -> Sample {
   Sample { title: "Supper", roof_goal: 1_000, youth_goal: 500, sponsors, list: list_text(lines) }
 }
 
+// Bank has $70 left to match, and a bonus that two more donors would win.
+pub fn supper_under_way() -> Sample {
+  bank = sponsor("Bank", [`"percent": 100, "cap": 100`, `"bonus": 25, "at_donor": 3`])
+  supper([bank], ["19:00,Ann,30,Roof"])
+}
+
 // At the gala, Bank is the only sponsor.
 pub fn gala(lines: [Str] = [], offers: [Str] = [gala_match]) -> Sample {
   Sample {
