@@ -5,8 +5,8 @@ import extra/tui
 import server/scenarios {
   CommandResult, HostProcess, becomes_true, main_host, read_file, run_command, start_command,
 }
-import ./keys { ctrl_c }
-import ./samples { Sample, appeal_date, supper_under_way }
+import ./keys { ctrl_c, enter, new_pledge }
+import ./samples { Sample, appeal_date, gala, list_text, supper_under_way }
 import ./screens { squeezed }
 
 // Plays a scene on a machine that has the sample's two files, and no program running yet.
@@ -77,11 +77,30 @@ test "it says why it can't start" with scenarios {
   })
 }
 
+test "a missing list isn't created unless the appeal can be read" with scenarios {
+  on_the_night(gala(), () => {
+    expect run_command("gone.json new.csv").exit_code == 1
+    expect top_names() == ["appeal.json", "pledges.csv"]
+  })
+}
+
 test "q quits, and Ctrl-C isn't a success" with scenarios {
   (key, code) = each(("q", 0), (ctrl_c, 130))
   on_the_night(supper_under_way(), () => {
     program = start()
     program.type_text(key)
     expect program.wait_for_exit(1s) == code
+  })
+}
+
+test "Ctrl-C reports a refused pledge that's still in the form" with scenarios {
+  on_the_night(gala(), () => {
+    program = start()
+    program.type_text(new_pledge("Ann", "12,50", "Roof") + enter)
+    expect shows(program, "Can't save")
+    program.type_text(ctrl_c)
+    expect program.wait_for_exit(1s) == 130 and read_file("pledges.csv") == list_text([])
+    expect screen(program).lines()[0].trim()
+      == `thermometer: a pledge may not be saved: "12,50" isn't an amount like 1,250.50`
   })
 }

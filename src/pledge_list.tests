@@ -220,3 +220,15 @@ test "two ditto marks on one line join no lines" {
   expect rows("time,donor,amount,cause,table,note\n19:00,Ann,50,Roof,\",\"\n")
     == [Row { number: 2, cells: ann }]
 }
+
+test "a quote beside a zero-width character isn't alone in its cell" {
+  note = each("\u{200b}\nFlat 2", "1 High St\nFlat 2,\u{feff}")
+  expect rows("time,donor,amount,cause,note\n19:00,Ann,50,Roof,\"{note}\"\n")
+    == [Row { number: 2, cells: ann }]
+}
+
+test "commas in another quoted cell don't disguise pledges that stray quotes have joined" {
+  expect rows(listing(`19:00,"Fay, Jr","1,000","Roof` + "\n" + `19:01,Bo,5,Roof"`)) fails Problem {
+    message: "a quote in row 2 joins it to the pledges below it",
+  }
+}

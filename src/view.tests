@@ -4,7 +4,7 @@ import sim
 import system { FakeDisk }
 import time { Date, TimeOfDay }
 import ./keys { back_tab, backspace, clear, enter, escape, new_amount, new_pledge, tab, up }
-import ./samples { appeal_date, at, list_text, sponsor, supper }
+import ./samples { Sample, appeal_date, at, gala, list_text, sponsor, supper }
 import ./screens { squeezed }
 import ./wall_time { WallTime }
 
@@ -12,13 +12,18 @@ with Fs, Disk, FileInfo, FileControl = FakeDisk.new()
 
 type Seat { app: App, session: ui.Session }
 
-fn Seat.new(lines: [Str], size: (Int, Int) = (80, 24)) -> Seat {
-  io.save("appeal.json", supper([sponsor("Bank", [`"percent": 100, "cap": 100`])]).appeal_text())
-  io.save("pledges.csv", list_text(lines))
+fn Seat.of(sample: Sample, clock: Str = "20:00:07", size: (Int, Int) = (80, 24)) -> Seat {
+  io.save("appeal.json", sample.appeal_text())
+  io.save("pledges.csv", sample.list)
   Seat {
-    app: App.new(Desk.open("appeal.json", "pledges.csv", at("20:00:07"))),
+    app: App.new(Desk.open("appeal.json", "pledges.csv", at(clock))),
     session: ui.Session.new(size),
   }
+}
+
+// A seat at the supper, where Bank doubles the first $100.
+fn Seat.new(lines: [Str], size: (Int, Int) = (80, 24)) -> Seat {
+  Seat.of(supper([sponsor("Bank", [`"percent": 100, "cap": 100`])], lines), size: size)
 }
 
 fn Seat.press(edit self, keys: Str) -> tui.Frame {
@@ -48,6 +53,24 @@ test "n goes round the pledges that need fixing" {
 test "every page says how many pledges are left out" {
   var seat = Seat.new(mixed)
   expect seat.press(each("", "o", "p")).text().contains("1 dated later  2 pledges to fix")
+}
+
+test "from 34 rows, the board has big figures and a third gift" {
+  sample =
+    gala(["19:00,Ann,100,Roof", "19:01,Bo,200,Youth", "19:02,,400,Roof", "19:03,Di,50,Youth"])
+  latest: [Str] = [
+    "Di gave $50 to Youth",
+    "Someone gave $400 to Roof and unlocked $300",
+    "Bo gave $200 to Youth and unlocked $200",
+  ]
+  (rows, gifts, total) = each(
+    (33, latest[..2], "$1,350 raised"),
+    (34, latest, "████████    ██          ██████  ██████  ██████"),
+  )
+  var seat = Seat.of(sample, "23:00", (80, rows))
+  screen = seat.press("").text()
+  expect screen.contains(total) and screen.contains("raised") == (rows == 33)
+  expect screen.lines().filter(line => line.contains(" gave ")).map(line => line.trim()) == gifts
 }
 
 fn list_is(lines: [Str]) -> Bool { io.read_text("pledges.csv") == list_text(lines) }
@@ -165,11 +188,7 @@ test "a correction is refused if its row has gained cells since the form was ope
 
 // Bank doubles gifts for one more second.
 fn at_the_last_second() -> Seat {
-  var seat = Seat.new([])
-  offer = `"percent": 100, "cap": 999, "until": "20:00:08"`
-  io.save("appeal.json", supper([sponsor("Bank", [offer])]).appeal_text())
-  seat.app.desk.refresh(at("20:00:07"))
-  seat
+  Seat.of(supper([sponsor("Bank", [`"percent": 100, "cap": 999, "until": "20:00:08"`])]))
 }
 
 test "a pledge whose cause is mended in the form keeps the match that it was in time for" {
@@ -234,6 +253,12 @@ test "an amount of 0 withdraws a row that has no cause" {
   expect selected_words(seat.press(new_amount("0") + enter)) == "2 19:00 Ann 0 withdrawn"
 }
 
+test "a new pledge of 0 still needs a cause" {
+  var seat = Seat.new([])
+  _ = seat.press(new_pledge("Ann", "0", "") + enter)
+  expect seat.app.form is not none and list_is([])
+}
+
 test "an amount of 0 withdraws any row, whatever is wrong with it" {
   cells: [Str] = [each("19:00", "", "Total"), "Ann", each("5", "x", ""), each("Roof", "Rof", "")]
   var seat = Seat.new([cells.join(",") + each("", ",extra")])
@@ -244,13 +269,7 @@ test "an amount of 0 withdraws any row, whatever is wrong with it" {
 const with_tables = "time,donor,cause,amount,table\n"
 
 // A night with no sponsors, on a list in any layout.
-fn Seat.with_list(text: Str) -> Seat {
-  var seat = Seat.new([])
-  io.save("appeal.json", supper().appeal_text())
-  io.save("pledges.csv", text)
-  seat.app.desk.refresh(at("20:00:07"))
-  seat
-}
+fn Seat.with_list(text: Str) -> Seat { Seat.of(supper().with_list(text)) }
 
 test "an amount that a comma split before a blank cell is marked, until it's corrected" {
   var seat = Seat.with_list("{with_tables}19:05,Ann,Roof,{each("2,500", "1,000.50")},\n")

@@ -1,7 +1,8 @@
 // What the display shows, as keys are pressed and as the list and the clock move on.
 import server/scenarios { start_command, write_file }
+import ../keys { down, up }
 import ../main { on_the_night, shows, start }
-import ../samples { list_text, supper, supper_under_way }
+import ../samples { gala, list_text, supper, supper_under_way }
 
 test "the screen follows the list, and the clock" with scenarios {
   on_the_night(supper_under_way(), () => {
@@ -41,5 +42,25 @@ test "+ and - change the size of the next gift" with scenarios {
     expect shows(program, "$25 → $50")
     program.type_text("++++++++++-")
     expect shows(program, "$5,000 → $5,070")
+  })
+}
+
+test "the arrows change the size of the next gift, even before the first" with scenarios {
+  on_the_night(gala(), () => {
+    program = start()
+    expect shows(program, "Who will be the first to give?") and shows(program, "$100 → $200")
+    program.type_text(up)
+    expect shows(program, "$250 → $500")
+    program.type_text(down + down)
+    expect shows(program, "$50 → $100")
+  })
+}
+
+test "two bonuses that one gift wins are celebrated together" with scenarios {
+  bonuses: [Str] = [`"bonus": 25, "at_donor": 1`, `"bonus": 40, "at_total": 100`]
+  on_the_night(gala(["23:00,Ann,100,Roof"], bonuses), () => {
+    program = start()
+    expect shows(program, "$165 raised")
+    expect shows(program, "BONUS WON: $25 from Bank, $40 from Bank")
   })
 }

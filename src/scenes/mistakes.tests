@@ -1,5 +1,5 @@
-// Stray quotes and doubtful times in the list.
-import server/scenarios { CommandResult, read_file, run_command }
+// Stray quotes, doubtful times and other mistakes in the list.
+import server/scenarios { CommandResult, read_file, run_command, write_file }
 import ../keys { clear, enter, new_pledge, tab }
 import ../main {
   arguments, on_the_night, paper, screen, shows, shows_words, start, statements_into, top_names,
@@ -22,6 +22,25 @@ test "a list in which ditto marks join lines is refused, even if one has a typo"
 
     expect statements_into("out") == refusal and run_command(arguments()) == refusal
     expect top_names() == ["appeal.json", "pledges.csv"]
+  })
+}
+
+test "ditto marks that come later hold up the board and a save, until they're replaced"
+    with scenarios {
+  joined = list_text(["19:00,Ann,100,Roof", `19:01,",200,Roof`, `19:02,",300,Roof`])
+  on_the_night(gala(["19:00,Ann,100,Roof"]), () => {
+    program = start()
+    write_file("pledges.csv", joined)
+    expect shows(program, "Not up to date. pledges.csv: a quote in row 3")
+    expect shows(program, "$200 raised")
+
+    program.type_text(new_pledge("Di", "50", "Roof") + enter)
+    expect shows(program, "Can't save: a quote in row 3 joins it to the pledges")
+    expect shows_words(program, "below it.") and read_file("pledges.csv") == joined
+
+    write_file("pledges.csv", joined.replace(`"`, "Ann"))
+    program.type_text(enter)
+    expect shows(program, "$1,250 raised") and not screen(program).contains("Not up to date")
   })
 }
 
@@ -75,5 +94,34 @@ test "at a morning event, the time that's filled in has its date" with scenarios
     program.type_text(new_pledge("Bo", "500", "Roof") + enter)
     expect shows_words(program, "$1,000 $0") and not screen(program).contains("to fix")
     expect paper("pledges.csv").lines()[1].starts_with("2027-03-06 10:15")
+  })
+}
+
+test "a row's amount is questioned before its cause, and its cause before its time" with scenarios {
+  lines: [Str] = ["10:15,Ann,x,Rof", "10:15,Bo,5,Rof", "10:15,Cy,5,Roof", "10:15,Di,0,Rof"]
+  on_the_night(gala(lines), () => {
+    refused = statements_into("out")
+    expect refused.exit_code == 1
+    expect refused.stderr.lines().filter(line => line.starts_with("row ")) == [
+      `row 2 is to fix: "x" isn't an amount like 1,250.50`,
+      `row 3 is to fix: there's no cause called "Rof"`,
+      "row 4 is to fix: use the 24-hour clock or give the date, as in 22:15 or 2027-03-06 10:15",
+    ]
+  })
+}
+
+test "a row with a split amount and an extra cell has both in its form" with scenarios {
+  headings = "time,donor,cause,amount,table\n"
+  on_the_night(gala().with_list("{headings}19:05,Ann,Roof,2,500,7\n"), () => {
+    program = start()
+    program.type_text("p")
+    expect shows(program, "it has more cells than the first row")
+    program.type_text(enter)
+    expect shows(program, "The amount and the next cell read: 2,500")
+    expect shows(program, "Saving erases this row's extra cells: 7")
+
+    program.type_text("{tab}{clear}2500{enter}b")
+    expect shows(program, "$3,100 raised")
+    expect read_file("pledges.csv") == "{headings}19:05,Ann,Roof,2500,500\n"
   })
 }

@@ -4,7 +4,7 @@ import io
 import server/scenarios { CommandResult, main_host, read_file, remove_file, write_file }
 import ../keys { backspace, enter, home, tab }
 import ../main { arguments, names_in, on_the_night, paper, start, statements_into, top_names }
-import ../samples { auction, auction_lines, list_text }
+import ../samples { auction, auction_lines, gala, list_text }
 
 fn papers_in(folder: Str) -> List<Text> { names_in(folder).map(name => paper("{folder}/{name}")) }
 
@@ -32,6 +32,23 @@ test "a list with only its headings gives statements for $0" with scenarios {
       == CommandResult { stdout: "sponsor-1.txt: Bank pays $0\nsponsor-2.txt: Dental pays $0\n" }
     expect paper("out/sponsor-1.txt").contains("0 of 3 donors")
     expect paper("out/sponsor-2.txt").contains("Dental pays $0\n")
+  })
+}
+
+test "Anonymous donor is one person, and each gift from ... is another" with scenarios {
+  lines: [Str] = [
+    "19:00,Anonymous donor,100,Roof",
+    "19:01,anonymous donor,100,Roof",
+    "19:02,...,100,Roof",
+    "19:03,...,100,Roof",
+  ]
+  on_the_night(gala(lines), () => {
+    expect statements_into("out").stdout == "sponsor-1.txt: Bank pays $400\n"
+    expect paper("out/donors.csv").lines()[1..] == [
+      "Anonymous donor,2 3,200.00,200.00,0.00",
+      "Anonymous,4,100.00,100.00,0.00",
+      "Anonymous,5,100.00,100.00,0.00",
+    ]
   })
 }
 
