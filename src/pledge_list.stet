@@ -2,8 +2,10 @@
 // row with a mistake in it can still be shown and corrected.
 import csv
 import unicode
+import ./columns { Columns }
 import ./money { parse_dollars }
 import ./problem { Problem }
+import ./stray_quotes
 
 pub data Cells { time: Text = "", donor: Text = "", amount: Text = "", cause: Text = "" }
 
@@ -14,106 +16,42 @@ pub data Row { number: Size, cells: Cells, extra: List<Text> = [], split_amount:
 
 pub fn Row.overflows(self) -> Bool { not @extra.is_empty() }
 
-// Where each cell is in a row. A list may have other columns too, in any order.
-data Columns { time: Size, donor: Size, amount: Size, cause: Size, count: Size }
-
-fn Columns.read(edit reader: csv.Reader) -> Columns {
-  if not next_row(edit reader) { fail Problem { message: "it's empty" } }
-  names = reader.row.map(name => unicode.name_key(name))
-  Columns {
-    time: find_column(names, "time"),
-    donor: find_column(names, "donor"),
-    amount: find_column(names, "amount"),
-    cause: find_column(names, "cause"),
-    count: names.size,
-  }
-}
-
-fn find_column(names: [Text], wanted: Str) -> Size {
-  if names.count(name => name == wanted) == 1
-      and names.find_where(name => name == wanted) is some(at) {
-    return at
-  }
-
-  fail Problem { message: "its first row needs one column called {wanted}" }
-}
-
 fn next_row(edit reader: csv.Reader) -> Bool {
-  has_row = reader.next() catch e { fail Problem { message: "{e}" } }
-  if has_row and is_joined_by_ditto(reader.row) { fail joined_rows(reader) }
-  has_row
+  reader.next() catch e { fail Problem { message: "{e}" } }
 }
 
-fn joined_rows(reader: csv.Reader) -> Problem {
-  Problem { message: "a quote in row {reader.row_number} joins it to the pledges below it" }
+fn refuse_joined_lines(reader: csv.Reader, columns: Columns?) {
+  if stray_quotes.have_joined_lines(reader.row, columns) {
+    fail Problem { message: "a quote in row {reader.row_number} joins it to the pledges below it" }
+  }
 }
 
-fn Columns.current_row(self, reader: csv.Reader) -> Row {
+fn read_headings(edit reader: csv.Reader) -> Columns {
+  if not next_row(edit reader) { fail Problem { message: "it's empty" } }
+  refuse_joined_lines(reader, none)
+  Columns.of(reader.row)
+}
+
+fn current_row(reader: csv.Reader, columns: Columns) -> Row {
   row = reader.row
-  if @has_several_pledges(row) { fail joined_rows(reader) }
-
   cells = Cells {
-    time: cell(row, @time),
-    donor: cell(row, @donor),
-    amount: cell(row, @amount),
-    cause: cell(row, @cause),
+    time: cell(row, columns.time),
+    donor: cell(row, columns.donor),
+    amount: cell(row, columns.amount),
+    cause: cell(row, columns.cause),
   }
 
-  extra = row[min(@count, row.size)..].filter(written => not written.is_blank())
-  Row { number: reader.row_number, cells, extra, split_amount: @split_amount(row) }
+  extra = row[min(columns.count, row.size)..].filter(written => not written.is_blank())
+  Row { number: reader.row_number, cells, extra, split_amount: split_amount(row, columns) }
 }
 
 // A row that fits the header is taken as written, since $5 from table 100 looks like 5,100.
-fn Columns.split_amount(self, row: [Text]) -> Text? {
-  if row.size <= @count { return none }
-  next = cell(row, @amount + 1)
+fn split_amount(row: [Text], columns: Columns) -> Text? {
+  if row.size <= columns.count { return none }
+  next = cell(row, columns.amount + 1)
   (digits, _) = next.cut('.')
   if digits.size != 3 or digits.to_u64() is none or parse_dollars(next) is none { return none }
-  "{cell(row, @amount)},{next}"
-}
-
-// A ditto mark is a quote that's alone in its cell. If one opens or closes a cell of several lines,
-// that cell's text begins or ends with a comma or a line break.
-fn is_joined_by_ditto(row: [Text]) -> Bool {
-  for column, written in row {
-    if not has_line_break(written) { continue }
-    parts = written.split_in(cell_ends).list()
-    if is_space(parts[0]) { return true }
-
-    // A note may end with a line break, which leaves its closing quote on a line of its own.
-    has_own_line = is_space(written.split_in(line_ends).last() else panic("it has several lines"))
-      and row[column + 1..].all(later => is_space(later))
-    if is_space(parts[parts.size - 1]) and not has_own_line { return true }
-  }
-
-  false
-}
-
-fn is_space(text: Str) -> Bool { unicode.trim(text).is_empty() }
-
-// Any two stray quotes make one cell of all the lines between them. A note may have several lines
-// too, but those don't look like pledges.
-fn Columns.has_several_pledges(self, row: [Text]) -> Bool {
-  if not row.any(written => has_line_break(written)) { return false }
-  joined = row
-    .map(written => if has_line_break(written) { copy written } else { written.replace(",", "") })
-    .join(",")
-  joined.split_in(line_ends).count(line => @looks_like_pledge(line)) > 1
-}
-
-const line_ends = ascii_set("\r\n")
-const cell_ends = ascii_set(",\r\n")
-
-fn has_line_break(text: Str) -> Bool { text.find_in(line_ends) is not none }
-
-// The line has a time, an amount and a cause, though one of them may be blank.
-fn Columns.looks_like_pledge(self, line: Str) -> Bool {
-  parts = line.split(',').map(part => part.trim())
-  if parts.size <= max(max(@time, @donor), max(@amount, @cause)) { return false }
-  (time, amount, cause) = (parts[@time], parts[@amount], parts[@cause])
-  [time, amount, cause].count(part => part.is_empty()) <= 1
-    and (time.is_empty() or (time.contains(":") and time.bytes.any(byte => byte.is_digit())))
-    and (amount.is_empty() or parse_dollars(amount) is not none)
+  "{cell(row, columns.amount)},{next}"
 }
 
 // A row may leave off its last cells.
@@ -135,9 +73,12 @@ fn repaired(text: Str) -> Text {
 pub fn rows(text: Str) -> List<Row> {
   strict = repaired(text)
   var reader = csv.reader(strict, ','), found = List<Row>()
-  columns = Columns.read(edit reader)
+  columns = read_headings(edit reader)
   while next_row(edit reader) {
-    if reader.row.any(written => not written.is_blank()) { found.push(columns.current_row(reader)) }
+    refuse_joined_lines(reader, columns)
+    if reader.row.any(written => not written.is_blank()) {
+      found.push(current_row(reader, columns))
+    }
   }
 
   found
@@ -182,7 +123,7 @@ pub fn with_entry(text: Str, entry: Entry) -> (Text, Row) {
 // Writes the cells over the `target` row, or else in a new last row.
 fn changes(text: Str, cells: Cells, target: Size?) -> List<csv.Change> {
   var reader = csv.reader(text, ',')
-  columns = Columns.read(edit reader)
+  columns = read_headings(edit reader)
   placed = [
     (columns.time, cells.time),
     (columns.donor, cells.donor),
@@ -201,7 +142,7 @@ fn changes(text: Str, cells: Cells, target: Size?) -> List<csv.Change> {
 // Cuts a row down to the header's size. Even blank extra cells could leave it marked to fix.
 fn without_extra_cells(take text: Text, number: Size) -> Text {
   var reader = csv.reader(text, ',')
-  columns = Columns.read(edit reader)
+  columns = read_headings(edit reader)
   while reader.row_number < number and next_row(edit reader) {}
   if reader.row.size <= columns.count { return text }
 
