@@ -25,15 +25,8 @@ pub fn Form.show(edit self, edit desk: Desk) -> Outcome {
   title: Text = if @entry.original is some(row) { "Correct row {row.number}" } else { "New pledge" }
   ui.dialog("pledge", title, width: :fixed(60), () => {
     if @fields(desk.night.appeal) { outcome = @submit(edit desk) }
-    if @entry.original is some(row) and row.split_amount is some(both) {
-      ui.text("The amount and the next cell read: {both}", style: ui.theme().error)
-    }
-
-    if @entry.original is some(row) and row.overflows() {
-      ui.text(
-        "Saving erases this row's extra cells: {row.extra.join(", ")}",
-        style: ui.theme().error,
-      )
+    if @entry.original?.overflow is some(overflow) {
+      for warning in overflow.warnings() { ui.text(warning, style: ui.theme().error) }
     }
 
     if @refusal is some(reason) { ui.text("Can't save: {reason}.", style: ui.theme().error) }

@@ -83,7 +83,7 @@ spec fn stands_as(standing: Standing, row: Row, plan: Appeal, now: WallTime) -> 
 }
 
 spec fn pledged_in(row: Row, plan: Appeal) -> Gift? {
-  if row.overflows() or row.split_amount is not none { return none }
+  if row.overflow is not none { return none }
   if read_gift(row.cells, plan) returns pledged { pledged } else { none }
 }
 
@@ -189,8 +189,7 @@ pub fn Night.holds_at(self, now: WallTime) -> Bool {
 fn standing_of(row: Row, plan: Appeal, now: WallTime) -> Standing {
   claim stands_as(result, row, plan, now)
 
-  if row.overflows() { return :faulty("it has more cells than the first row") }
-  if row.split_amount is some(both) { return :faulty("its amount may be {both}, split in two") }
+  if row.overflow is some(overflow) { return :faulty(overflow.reason()) }
   pledged = read_gift(row.cells, plan) catch e { return :faulty(e.message) }
   given = pledged else return :withdrawn
   if given.at <= now { :counted(given) } else { :waiting(given) }

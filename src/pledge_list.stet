@@ -9,12 +9,50 @@ import ./stray_quotes
 
 pub data Cells { time: Text = "", donor: Text = "", amount: Text = "", cause: Text = "" }
 
-// `number` is the one that a spreadsheet shows. `extra` has the cells beyond the header's that
-// aren't blank, as when the comma in 1,000 isn't in quotes. If such a comma may have split the
-// amount, `split_amount` has that cell and the next, as in "1,000".
-pub data Row { number: Size, cells: Cells, extra: List<Text> = [], split_amount: Text? = none }
+// `number` is the one that a spreadsheet shows.
+pub data Row { number: Size, cells: Cells, overflow: Overflow? = none }
 
-pub fn Row.overflows(self) -> Bool { not @extra.is_empty() }
+// What's doubtful in a row that has more cells than the headings, as when the comma in 1,000 isn't
+// in quotes. `extra` has the cells beyond the headings that aren't blank. If such a comma may have
+// split the amount, `split_amount` has that cell and the next, as in "1,000".
+pub data Overflow { extra: List<Text>, split_amount: Text? }
+  where not extra.is_empty() or split_amount is not none
+
+// Returns none if there's nothing to doubt. A row that fits the headings is taken as written, since
+// $5 from table 100 looks like 5,100.
+fn Overflow.of(row: [Text], columns: Columns) -> Overflow? {
+  if row.size <= columns.count { return none }
+  extra = row[columns.count..].filter(written => not written.is_blank())
+  both = split_amount(row, columns)
+  if extra.is_empty() and both is none { none } else { Overflow { extra, split_amount: both } }
+}
+
+fn split_amount(row: [Text], columns: Columns) -> Text? {
+  next = cell(row, columns.amount + 1)
+  (digits, _) = next.cut('.')
+  if digits.size != 3 or digits.to_u64() is none or parse_dollars(next) is none { return none }
+  "{cell(row, columns.amount)},{next}"
+}
+
+// Why the row is to fix.
+pub fn Overflow.reason(self) -> Text {
+  if @extra.is_empty() and @split_amount is some(both) {
+    "its amount may be {both}, split in two"
+  } else {
+    "it has more cells than the first row"
+  }
+}
+
+// What a volunteer has to know before they correct the row.
+pub fn Overflow.warnings(self) -> List<Text> {
+  var lines = List<Text>()
+  if @split_amount is some(both) { lines.push("The amount and the next cell read: {both}") }
+  if not @extra.is_empty() {
+    lines.push("Saving erases this row's extra cells: {@extra.join(", ")}")
+  }
+
+  lines
+}
 
 fn next_row(edit reader: csv.Reader) -> Bool {
   reader.next() catch e { fail Problem { message: "{e}" } }
@@ -41,17 +79,7 @@ fn current_row(reader: csv.Reader, columns: Columns) -> Row {
     cause: cell(row, columns.cause),
   }
 
-  extra = row[min(columns.count, row.size)..].filter(written => not written.is_blank())
-  Row { number: reader.row_number, cells, extra, split_amount: split_amount(row, columns) }
-}
-
-// A row that fits the header is taken as written, since $5 from table 100 looks like 5,100.
-fn split_amount(row: [Text], columns: Columns) -> Text? {
-  if row.size <= columns.count { return none }
-  next = cell(row, columns.amount + 1)
-  (digits, _) = next.cut('.')
-  if digits.size != 3 or digits.to_u64() is none or parse_dollars(next) is none { return none }
-  "{cell(row, columns.amount)},{next}"
+  Row { number: reader.row_number, cells, overflow: Overflow.of(row, columns) }
 }
 
 // A row may leave off its last cells.

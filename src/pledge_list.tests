@@ -14,12 +14,13 @@ test "quotes that were typed by hand are kept" {
 
 test "a row that's too short or too long doesn't spoil the others" {
   found = rows(listing("19:00,Ann\n19:00,Ann,50,Roof,000\n19:00,Ann,50,Roof,\n"))
-  expect found.map(row => row.overflows()) == [false, true, false]
+  expect found.map(row => row.overflow)
+    == [none, Overflow { extra: ["000"], split_amount: none }, none]
   expect found.map(row => row.cells) == [Cells { time: "19:00", donor: "Ann" }, ann, ann]
 }
 
 fn split_in(line: Str) -> Text? {
-  rows("time,donor,cause,amount,table\n{line}")[0].split_amount
+  rows("time,donor,cause,amount,table\n{line}")[0].overflow?.split_amount
 }
 
 test "an amount may be split if three digits follow it, in a row that's too long" {
