@@ -1,10 +1,10 @@
 // The page that the room sees.
-import unicode
 import extra/term_ui as ui
 import extra/tui { Run, Style }
-import ./appeal { Appeal }
+import ./appeal { Appeal, Cause }
 import ./big_figures
 import ./host
+import ./label { Label }
 import ./money { Amount, Money, dollars }
 import ./night { Night, Receipt }
 import ./offers_view
@@ -15,6 +15,8 @@ const bold = Style { bold: true }
 const min_cause_columns = 16
 const max_name_columns = 30
 const name_gap = 2  // One space would look like the gap between two words.
+const figure_gap = 1
+const offer_padding = 1  // This is on each side.
 const min_offer_rows = 4
 const roomy_rows = 32
 const turn_time = 8s
@@ -81,49 +83,46 @@ fn Figures.of(night: Night, cause: Size, now: WallTime, ask: Amount) -> Figures 
   }
 }
 
-// The room that they need, with a space before the next cause's.
-fn Figures.columns(self) -> Int {
-  1 + max(@total.char_count(), max(@progress.char_count(), @next.char_count()))
+fn Figures.columns(self) -> Size {
+  max(tui.display_width(@total), max(tui.display_width(@progress), tui.display_width(@next)))
 }
 
-// A cause's name on two lines, of which the second may be blank.
-data Label { top: Text, bottom: Text = "" }
+// Causes share the room equally, so each needs as much as the widest, with its gap.
+fn columns_per_cause(causes: [Cause], figures: [Figures]) -> Int {
+  var needed = min_cause_columns
+  for lines in figures { needed = max(needed, lines.columns() + figure_gap) }
+  for cause in causes {
+    needed = max(needed, min(Label.narrowest(cause.name).columns(), max_name_columns) + name_gap)
+  }
 
-fn Label.columns(self) -> Size { max(tui.display_width(@top), tui.display_width(@bottom)) }
-
-// Breaks the name between words, unless it fits in `columns` as it is.
-fn Label.of(name: Str, columns: Int) -> Label {
-  if tui.display_width(name) <= columns { return Label { top: name } }
-  words = unicode.words(name)
-  ways = List.filled_by(words.size, last => Label {
-    top: words[..last + 1].join(" "),
-    bottom: words[last + 1..].join(" "),
-  })
-
-  ways.min_by(way => way.columns()) else panic("a cause's name isn't blank")
+  needed
 }
 
 fn thermometers(night: Night, now: WallTime, ask: Amount) {
   causes = night.appeal.causes
   figures = List.filled_by(causes.size, cause => Figures.of(night, cause, now, ask))
-  var width = min_cause_columns
-  for lines in figures { width = max(width, lines.columns()) }
-  for cause in causes {
-    width = max(width, min(Label.of(cause.name, 0).columns(), max_name_columns) + name_gap)
-  }
+  needed = columns_per_cause(causes, figures)
+  ui.with_size((columns, _) => {
+    (first, end) = in_turn(causes.size, columns / needed)
+    cause_row(night, figures, first, end, columns)
+  })
+}
 
-  ui.with_size((columns, _) => ui.row(height: :fill, () => {
-    (first, end) = in_turn(figures.size, columns / width)
-    labels = causes.map(cause => Label.of(cause.name, columns / (end - first) - name_gap))
+// Draws the causes from `first` up to `end` side by side, across `columns`.
+fn cause_row(night: Night, figures: [Figures], first: Size, end: Size, columns: Size) {
+  name_columns = columns / (end - first) - name_gap
+  labels = night.appeal.causes.map(cause => Label.fitted(cause.name, name_columns))
 
-    // Every label has as many rows, so that the thermometers are the same height.
-    has_two_rows = labels.any(label => not label.bottom.is_empty())
-    for index in first..end {
+  // Every label has as many rows, so that the thermometers are the same height.
+  has_two_rows = labels.any(label => not label.bottom.is_empty())
+  ui.row(
+    height: :fill,
+    () => for index in first..end {
       ui.column(width: :fill, () => {
         cause_column(night, index, labels[index], has_two_rows, figures[index])
       })
-    }
-  }))
+    },
+  )
 }
 
 fn cause_column(night: Night, index: Size, label: Label, has_two_rows: Bool, figures: Figures) {
@@ -158,16 +157,17 @@ fn offers(night: Night, now: WallTime) {
   live = listed.count(item => not item.is_over)
 
   ui.with_size(width: :percent(38), (columns, rows) => {
+    text_columns = max(columns - 2 * offer_padding, 1)
     var height = min_offer_rows
     for item in listed {
       account = night.tally.accounts[item.sponsor]
-      needed = offers_view.brief_rows(account, item.offer, night.appeal, now, max(columns - 2, 1))
+      needed = offers_view.brief_rows(account, item.offer, night.appeal, now, text_columns)
       height = max(height, needed)
     }
 
     room = (rows + 1) / (height + 1)
     (first, end) = in_turn(max(live, min(listed.size, room)), room)
-    ui.column(gap: 1, padding: (1, 0), () => {
+    ui.column(gap: 1, padding: (offer_padding, 0), () => {
       for item in listed[first..end] {
         offers_view.brief(night.tally.accounts[item.sponsor], item.offer, night.appeal, now)
       }
