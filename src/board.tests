@@ -5,12 +5,20 @@ import ./pledge_list
 import ./samples { at, night_of, sponsor }
 import ./screens { squeezed }
 
-fn drawn(night: Night, size: (Int, Int) = (80, 22), elapsed: Duration = 0s) -> Text {
-  var session = ui.Session.new(size)
+// The view keeps a column on each side for its margins, and two rows for the heading and the keys.
+const kept_by_view = (2, 2)
+
+// Draws just the board, in the room that it has on a screen of this size.
+fn drawn(
+  night: Night,
+  screen: (Int, Int) = (80, 24),
+  elapsed: Duration = 0s,
+  now: WallTime = at("20:00"),
+  ask: Amount = 400,
+) -> Text {
+  var session = ui.Session.new((screen.0 - kept_by_view.0, screen.1 - kept_by_view.1))
   session.advance(elapsed)
-  session
-    .render((edit provider) => with ui.View = edit provider { show(night, at("20:00"), 400) })
-    .text()
+  session.render((edit provider) => with ui.View = edit provider { show(night, now, ask) }).text()
 }
 
 fn under_way() -> Night {
@@ -40,23 +48,23 @@ test "each cause shows what the next gift would become" {
 test "offers stand beside the thermometers, and take turns on a short screen" {
   expect drawn(under_way())
     .contains(each("Doubles gifts to Roof", "$300 left", "$25 at the 4th donor"))
-  expect not drawn(under_way(), (80, 13)).contains("$25 at the 4th donor")
-  expect drawn(under_way(), (80, 13), turn_time).contains("$25 at the 4th donor")
+  expect not drawn(under_way(), (80, 15)).contains("$25 at the 4th donor")
+  expect drawn(under_way(), (80, 15), turn_time).contains("$25 at the 4th donor")
 }
 
 test "causes take turns on a narrow screen" {
-  expect drawn(under_way(), (40, 22)).contains("40% of $1,000")
-  expect drawn(under_way(), (40, 22), turn_time).contains("99% of $500")
+  expect drawn(under_way(), (42, 24)).contains("40% of $1,000")
+  expect drawn(under_way(), (42, 24), turn_time).contains("99% of $500")
 }
 
 test "a board of any size can be drawn" (columns: u8, rows: u8) {
-  _ = drawn(under_way(), (Int(columns), Int(rows)))
+  _ = drawn(under_way(), (Int(columns) + kept_by_view.0, Int(rows) + kept_by_view.1))
 }
 
 test "the total is in big figures where there's room" {
-  expect not drawn(under_way(), (80, 40)).contains("raised")
-  expect drawn(under_way(), (80, 40)).contains("████  ██████  ██████  ██████      ██████  ██████")
-  expect drawn(under_way(), (45, 40)).contains("$899.99 raised")
+  expect not drawn(under_way(), (80, 42)).contains("raised")
+  expect drawn(under_way(), (80, 42)).contains("████  ██████  ██████  ██████      ██████  ██████")
+  expect drawn(under_way(), (47, 42)).contains("$899.99 raised")
 }
 
 test "a bonus is celebrated for a while after it's won" {
@@ -69,7 +77,7 @@ test "an offer that's over gives its place to one that can still pay" {
   bank = sponsor("Bank", [`"percent": 100, "cap": 5`, `"percent": 200, "cap": 99`])
   night = night_of([bank], ["19:00,Ann,5,Roof"])
   expect drawn(night).contains("Ran out, paid $5")
-  expect drawn(night, (80, 13), each(0s, turn_time)).contains("$89 left")
+  expect drawn(night, (80, 15), each(0s, turn_time)).contains("$89 left")
 }
 
 test "a bonus that's out of reach isn't shown as money that's left" {
@@ -109,9 +117,7 @@ test "the board's figures agree with the model, for any list" (
 ) {
   (plan, now, ask) = (model.appeal_of(sponsors), WallTime(second), Money.units(cents))
   night = Night.new(plan, model.rows_of(rows), now)
-  var session = ui.Session.new((100, 24))
-  screen =
-    session.render((edit provider) => with ui.View = edit provider { show(night, now, ask) }).text()
+  screen = drawn(night, (102, 26), now: now, ask: ask)
 
   gifts = model.counted(rows, second)
   var totals = List.filled(3, Money(0)), gift_lines = List<Text>()
@@ -153,12 +159,12 @@ test "a gift and its match raise only their own cause's thermometer, toward its 
     ("19:00,Ann,9000,Roof", "████████", "        "),
   )
   night = night_of([sponsor("Bank", [`"percent": 100, "cap": 9999`])], [pledge])
-  expect tubes(drawn(night, (80, 21))) == [roof, youth]
+  expect tubes(drawn(night, (80, 23))) == [roof, youth]
 }
 
 test "causes that take turns keep their own previews" {
-  expect drawn(under_way(), (40, 22)).contains("$400 → $700")
-  expect drawn(under_way(), (40, 22), turn_time).contains("$400 → $400")
+  expect drawn(under_way(), (42, 24)).contains("$400 → $700")
+  expect drawn(under_way(), (42, 24), turn_time).contains("$400 → $400")
 }
 
 test "someone who gives twice is one donor" {
@@ -171,17 +177,9 @@ test "only a bonus is celebrated, and only for what it paid" {
   expect not drawn(night_of([bank], ["20:00,Ann,30,Roof"])).contains("BONUS")
 }
 
-// What the board shows in its first few turns, in the room that it has on a screen of 80 by 24.
+// What the board shows in its first few turns.
 fn in_all_turns(night: Night, ask: Amount) -> Text {
-  List
-    .filled_by(3, turn => {
-      var session = ui.Session.new((78, 22))
-      session.advance(turn_time * turn)
-      session
-        .render((edit provider) => with ui.View = edit provider { show(night, at("20:00"), ask) })
-        .text()
-    })
-    .join("\n")
+  List.filled_by(3, turn => drawn(night, elapsed: turn_time * turn, ask: ask)).join("\n")
 }
 
 fn three_causes(goal: Amount, offer: Str, lines: [Str]) -> Night {
@@ -226,7 +224,7 @@ fn labels_in_turn(names: [Text], size: (Int, Int) = (80, 24)) -> List<List<Text>
   night = Night.new(plan, [], at("20:00"))
   var turns = List<List<Text>>()
   while turns.sum(shown => shown.size) < names.size {
-    turns.push(labels(drawn(night, (size.0 - 2, size.1 - 2), turn_time * turns.size)))
+    turns.push(labels(drawn(night, size, turn_time * turns.size)))
   }
 
   turns
