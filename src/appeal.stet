@@ -7,7 +7,7 @@ import ./money { Amount }
 import ./offer { CauseId, DonorCount, Offer, Percent, Scope, Sponsor }
 import ./problem { Problem }
 import ./roster { Roster }
-import ./wall_time { WallTime, needs_date }
+import ./wall_time { WallTime }
 
 pub type Name = Text where not unicode.trim(it).is_empty(), "can't be blank"
 
@@ -116,8 +116,8 @@ fn WrittenOffer.resolve(self, appeal: Appeal) -> Offer {
 fn WrittenOffer.scope(self, appeal: Appeal) -> Scope {
   var scope = Scope { min_gift: @min_gift }
   if @cause is some(name) { scope.cause = appeal.read_cause(name) }
-  if @from is some(text) { scope.from = appeal.read_time(text) }
-  if @until is some(text) { scope.until = appeal.read_time(text) }
+  if @from is some(text) { scope.from = WallTime.read(text, appeal.date) }
+  if @until is some(text) { scope.until = WallTime.read(text, appeal.date) }
   if @donors is some(names) { scope.donors = Roster.new(names) }
   if scope.from is some(start) and scope.until is some(end) and end <= start {
     fail Problem { message: "it has to end after it starts" }
@@ -128,18 +128,4 @@ fn WrittenOffer.scope(self, appeal: Appeal) -> Scope {
 
 pub fn Appeal.read_cause(self, name: Str) -> CauseId {
   @find_cause(name) else fail Problem { message: "there's no cause called \"{name}\"" }
-}
-
-pub fn Appeal.read_time(self, text: Str) -> WallTime {
-  WallTime.parse(text, @date) else fail Problem { message: "\"{text}\" isn't a time like 19:30" }
-}
-
-pub fn Appeal.read_pledge_time(self, text: Str) -> WallTime {
-  at = @read_time(text)
-  if needs_date(text) {
-    choices = "{at.half_a_day_later().written(@date)} or {at.with_date()}"
-    fail Problem { message: "use the 24-hour clock or give the date, as in {choices}" }
-  }
-
-  at
 }

@@ -5,6 +5,7 @@ import ./appeal { Appeal }
 import ./desk { Desk }
 import ./money { parse_dollars }
 import ./pledge_list { Cells, Entry, Row }
+import ./pledge_time
 
 pub type Form {
   typed: Cells = Cells {},
@@ -90,7 +91,7 @@ fn Form.completed(self, desk: Desk) -> Cells {
   }
 
   if cells.time.is_empty() and @entry.original is none {
-    cells.time = desk.now.written_for_pledge(plan.date)
+    cells.time = pledge_time.written(desk.now, plan.date)
   }
 
   cells

@@ -6,6 +6,7 @@ import ./gift { Donors, Gift }
 import ./money { Amount, Money, parse_dollars }
 import ./offer { CauseId, Offer, Scope, Sponsor }
 import ./pledge_list { Cells, Row }
+import ./pledge_time
 import ./problem { Problem }
 import ./promise { covered_donors, earned, is_listed, owed, unlocks }
 import ./roster { donor_key }
@@ -202,7 +203,7 @@ pub fn read_gift(cells: Cells, plan: Appeal) -> Gift? {
   amount = try Amount.of(written)
   Gift {
     cause: plan.read_cause(cells.cause),
-    at: plan.read_pledge_time(cells.time),
+    at: pledge_time.read(cells.time, plan.date),
     donor: donor_key(cells.donor),
     amount,
   }

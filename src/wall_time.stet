@@ -1,5 +1,6 @@
 // Times as the clock on the hall's wall shows them, to the second.
 import time { Date, TimeOfDay }
+import ./problem { Problem }
 
 // Seconds since 1970 on the local clock. It has no zone, so the files give the same totals on any
 // computer.
@@ -7,8 +8,7 @@ pub type WallTime = distinct Int
 
 // An appeal may run past midnight, so a time of day before this hour means the next morning.
 const first_hour = 5
-const hour_seconds = 3_600
-const day_seconds = 24 * hour_seconds
+const day_seconds = 24h.seconds()
 
 pub fn WallTime.on(date: Date, clock: TimeOfDay) -> WallTime {
   WallTime(date.day_number() * day_seconds + clock.ms_since_midnight() / 1_000)
@@ -24,23 +24,15 @@ pub fn WallTime.parse(text: Str, date: Date) -> WallTime? {
   WallTime.on(date, clock) + WallTime(if clock.hour < first_hour { day_seconds } else { 0 })
 }
 
+pub fn WallTime.read(text: Str, date: Date) -> WallTime {
+  WallTime.parse(text, date) else fail Problem { message: "\"{text}\" isn't a time like 19:30" }
+}
+
 // Writes the shortest text that `parse` reads as this time.
 pub fn WallTime.written(self, date: Date) -> Text {
   text = @clock_text()
   if WallTime.parse(text, date) == self { text } else { @with_date() }
 }
-
-// A pledge's time needs its date if it would be the morning, since 10:15 may be a slip for 22:15.
-pub fn needs_date(text: Str) -> Bool {
-  TimeOfDay.parse(text) is some(clock) and first_hour <= clock.hour <= 12
-}
-
-pub fn WallTime.written_for_pledge(self, date: Date) -> Text {
-  text = @written(date)
-  if needs_date(text) { @with_date() } else { text }
-}
-
-pub fn WallTime.half_a_day_later(self) -> WallTime { self + WallTime(day_seconds / 2) }
 
 pub fn WallTime.with_date(self) -> Text {
   "{time.date(Moment.from_seconds(Int(self)))} {@clock_text()}"

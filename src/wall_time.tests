@@ -9,11 +9,11 @@ test "the small hours belong to the night before" {
 }
 
 test "a time is written with its date only if it's outside the night" {
-  text = each("19:30", "19:30:05", "00:15", "2027-01-08 00:15", "2027-01-09 05:00")
+  text = each("19:30", "19:30:05", "10:15", "00:15", "2027-01-08 00:15", "2027-01-09 05:00")
   expect parsed(text).written(friday) == text
 }
 
-test "what could be morning or evening, or isn't a time, is refused" {
+test "an hour of one digit, a time with pm, or what isn't a time at all is refused" {
   expect WallTime.parse(each("7:30", "07:30 pm", "24:00", "", "2027-02-30 19:00"), friday) is none
 }
 
