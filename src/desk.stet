@@ -9,21 +9,39 @@ import ./wall_time { WallTime }
 
 // A file, and the last text in it that made sense. The screen's state is copied for each event, so
 // whatever grows with the list is Frozen.
-type Followed { path: Path, text: Frozen<Text>? = none }
+type Followed { path: Path, text: Frozen<Text> }
+
+fn read_text(path: Path) -> Text {
+  io.read_text(path) catch e { fail Problem { message: e.unquoted() } }
+}
+
+// Returns the file as it stands with this text, and what the text means.
+fn Followed.of<T: Owned>(
+  take path: Path,
+  take text: Text,
+  parse: fn(Str) -> T fails Problem,
+) -> (Followed, T) {
+  claim if succeeds {
+    parse(result.0.text.value) returns same and identical(same, result.1)
+  }
+
+  parsed = parse(text) catch e { fail Problem { message: "{path.display()}: {e.message}" } }
+  (Followed { path, text: Frozen.of(text) }, parsed)
+}
 
 // Returns none if the file is as it was. The whole text is compared, since a correction may leave
 // the file's size and time the same.
 fn Followed.reread<T: Owned>(edit self, parse: fn(Str) -> T fails Problem) -> T? {
   claim if succeeds and result is some(parsed) {
-    @text is some(text) and parse(text.value) returns same and identical(same, parsed)
+    parse(@text.value) returns same and identical(same, parsed)
   } else {
     identical(self, old self)
   }
 
-  text = io.read_text(@path) catch e { fail Problem { message: e.unquoted() } }
-  if @text is some(last) and last.value == text { return none }
-  parsed = parse(text) catch e { fail Problem { message: "{@path.display()}: {e.message}" } }
-  @text = Frozen.of(text)
+  text = read_text(@path)
+  if @text.value == text { return none }
+  (latest, parsed) = Followed.of(@path, text, parse)
+  self = latest
   parsed
 }
 
@@ -37,27 +55,31 @@ pub type Desk {
 }
   // **The night is never stale.** It's the one for the clock, and for each file's last good text.
   claim @night.value.is_current(@now)
-  claim @appeal_file.text is some(text)
-    and Appeal.parse(text.value) returns plan
-    and identical(plan, @night.value.appeal)
-  claim @list_file.text is some(text)
-    and pledge_list.rows(text.value) returns rows
-    and rows == @night.value.rows()
+  claim Appeal.parse(@appeal_file.text.value) returns plan and identical(plan, @night.value.appeal)
+  claim pledge_list.rows(@list_file.text.value) returns rows and rows == @night.value.rows()
 
-pub fn Desk.open(take appeal_path: Path, take list_path: Path, now: WallTime) -> Desk {
-  var appeal_file = Followed { path: appeal_path }, list_file = Followed { path: list_path }
-  plan = appeal_file.reread(Appeal.parse) else panic("a first reading is new")
-  start_list(list_file.path) catch e { fail Problem { message: e.unquoted() } }
-  rows = list_file.reread(pledge_list.rows) else panic("a first reading is new")
-  Desk { appeal_file, list_file, night: Frozen.of(Night.new(plan, rows, now)), now }
+pub fn Desk.open(appeal_path: Path, list_path: Path, now: WallTime) -> Desk {
+  Desk.read(appeal_path, list_path, now, () => {
+    start_list(list_path) catch e { fail Problem { message: e.unquoted() } }
+  })
 }
 
 // Reads each file once, and doesn't create a missing list.
-pub fn read_night(appeal_path: Path, list_path: Path, now: WallTime) -> Night {
-  var appeal_file = Followed { path: appeal_path }, list_file = Followed { path: list_path }
-  plan = appeal_file.reread(Appeal.parse) else panic("a first reading is new")
-  rows = list_file.reread(pledge_list.rows) else panic("a first reading is new")
-  Night.new(plan, rows, now)
+pub fn read_night(appeal_path: Path, list_path: Path, now: WallTime) -> Frozen<Night> {
+  Desk.read(appeal_path, list_path, now, () => {}).night
+}
+
+// `prepare_list` runs only once the appeal has been read, so a faulty appeal leaves no new list.
+fn Desk.read(
+  appeal_path: Path,
+  list_path: Path,
+  now: WallTime,
+  prepare_list: fn() fails Problem,
+) -> Desk {
+  (appeal_file, plan) = Followed.of(appeal_path, read_text(appeal_path), Appeal.parse)
+  prepare_list()
+  (list_file, rows) = Followed.of(list_path, read_text(list_path), pledge_list.rows)
+  Desk { appeal_file, list_file, night: Frozen.of(Night.new(plan, rows, now)), now }
 }
 
 // Creates the list, unless it's there or another volunteer gets there first.

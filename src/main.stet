@@ -80,7 +80,8 @@ fn write_statements(options: Options, folder: Path) {
   ]
 
   now = HallClock.starting_at(options.at).now()
-  bills = papers.write(desk.read_night(options.appeal.path(), options.pledges.path(), now), folder)
+  night = desk.read_night(options.appeal.path(), options.pledges.path(), now)
+  bills = papers.write(night.value, folder)
   io.write_stdout(bills.map(bill => "{printf.replace_control_chars(bill)}\n").join("")) catch e {
     fail Problem { message: "the papers are written, but can't be listed: {e.unquoted()}" }
   }
