@@ -162,6 +162,11 @@ pub fn Account.status(self, progress: Progress, now: WallTime) -> Status {
   if progress.offer.scope.from is some(start) and now < start { :upcoming(start) } else { :open }
 }
 
+// Whether the offer is a bonus that's open, or still to start.
+pub fn Account.is_live_bonus(self, progress: Progress, now: WallTime) -> Bool {
+  progress.offer.reward is :bonus(_) and not @status(progress, now).is_over()
+}
+
 pub spec fn Account.cents_due(self, gift: Gift) -> Int {
   due = @offers.sum(progress => progress.due_for(gift).units)
   if @cap is some(most) { min(due, most.units - @paid.units) } else { due }

@@ -90,9 +90,7 @@ spec fn assured_cents(sponsor: Account, progress: Progress) -> Int {
 
 // Whether the offer is a bonus that hasn't ended, but that no way of giving would win at present.
 pub fn is_out_of_reach(sponsor: Account, index: Size, cause_count: Size, now: WallTime) -> Bool {
-  progress = sponsor.offers[index]
-  progress.offer.reward is :bonus(_)
-    and not sponsor.status(progress, now).is_over()
+  sponsor.is_live_bonus(sponsor.offers[index], now)
     and Chance.of(sponsor, index, cause_count, now) is none
 }
 

@@ -3,7 +3,7 @@ import unicode
 import extra/term_ui as ui
 import ./appeal { Appeal }
 import ./desk { Desk }
-import ./money { parse_dollars }
+import ./night { is_withdrawal }
 import ./pledge_list { Cells, Entry, Row }
 import ./pledge_time
 
@@ -64,8 +64,8 @@ fn field(name: Str, edit value: Text, hint: Str) -> Bool {
 // Saves the pledge, or moves on to a field that it still needs.
 fn Form.submit(edit self, edit desk: Desk) -> Outcome {
   @entry.cells = @completed(desk)
-  is_withdrawal = @entry.original is not none and parse_dollars(@entry.cells.amount) == 0
-  if @entry.cells.amount.is_empty() or (@entry.cells.cause.is_empty() and not is_withdrawal) {
+  needs_cause = @entry.original is none or not is_withdrawal(@entry.cells)
+  if @entry.cells.amount.is_empty() or (@entry.cells.cause.is_empty() and needs_cause) {
     ui.focus(if @entry.cells.amount.is_empty() { "Amount" } else { "Cause" })
     return :editing
   }

@@ -70,9 +70,9 @@ fn sentence(chance: Chance, plan: Appeal, now: WallTime) -> Text {
 
 pub fn line(current: Night, now: WallTime) -> Text {
   if nearest(current, now) is some(chance) { return sentence(chance, current.appeal, now) }
-  is_any_left = current.tally.accounts.any(sponsor => sponsor.offers.any(progress => {
-    progress.offer.reward is :bonus(_) and not sponsor.status(progress, now).is_over()
-  }))
+  is_any_left = current.tally.accounts.any(sponsor => {
+    sponsor.offers.any(progress => sponsor.is_live_bonus(progress, now))
+  })
 
   if is_any_left { "No bonus is within reach." } else { "There's no bonus left to win." }
 }

@@ -197,10 +197,19 @@ fn standing_of(row: Row, plan: Appeal, now: WallTime) -> Standing {
 }
 
 // Returns none for an amount of 0, which is how a pledge is withdrawn.
-pub fn read_gift(cells: Cells, plan: Appeal) -> Gift? {
+fn read_amount(cells: Cells) -> Amount? {
   written = parse_dollars(cells.amount)
     else fail Problem { message: "\"{cells.amount}\" isn't an amount like 1,250.50" }
-  amount = try Amount.of(written)
+  Amount.of(written)
+}
+
+pub fn is_withdrawal(cells: Cells) -> Bool {
+  (read_amount(cells) is none) catch _ { false }
+}
+
+// Returns none for a withdrawal, whatever its other cells hold.
+pub fn read_gift(cells: Cells, plan: Appeal) -> Gift? {
+  amount = try read_amount(cells)
   Gift {
     cause: plan.read_cause(cells.cause),
     at: pledge_time.read(cells.time, plan.date),
