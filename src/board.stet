@@ -184,12 +184,12 @@ fn latest_gifts(night: Night, count: Size) {
   })
 }
 
-fn gift_line(receipt: Receipt, plan: Appeal) {
+fn gift_line(receipt: Receipt, appeal: Appeal) {
   (gift, unlocked) = (receipt.gift, receipt.unlocked)
   donor = receipt.donor else "Someone"
   var runs: List<Run> = [
     Run { text: "{donor} gave {dollars(gift.amount)} to " },
-    Run { text: plan.causes[gift.cause].name, style: Style { color: cause_color(gift.cause) } },
+    Run { text: appeal.causes[gift.cause].name, style: Style { color: cause_color(gift.cause) } },
   ]
   if unlocked > 0 {
     runs.push(Run { text: " and unlocked {dollars(unlocked)}", style: gold })

@@ -115,14 +115,14 @@ test "the board's figures agree with the model, for any list" (
   second: Second,
   cents: Cents,
 ) {
-  (plan, now, ask) = (model.appeal_of(sponsors), WallTime(second), Money.units(cents))
-  night = Night.new(plan, model.rows_of(rows), now)
+  (appeal, now, ask) = (model.appeal_of(sponsors), WallTime(second), Money.units(cents))
+  night = Night.new(appeal, model.rows_of(rows), now)
   screen = drawn(night, (102, 26), now: now, ask: ask)
 
   gifts = model.counted(rows, second)
   var totals = List.filled(3, Money(0)), gift_lines = List<Text>()
   for index, given in gifts {
-    unlocked = model.unlocked_by(plan.sponsors, gifts, index)
+    unlocked = model.unlocked_by(appeal.sponsors, gifts, index)
     totals[given.cause] += given.amount + unlocked
     extra: Text = if unlocked > 0 { " and unlocked {dollars(unlocked)}" } else { "" }
     gift_lines.push(
@@ -133,7 +133,7 @@ test "the board's figures agree with the model, for any list" (
 
   previews = [0, 1, 2].map(cause => {
     next = Gift { at: now, donor: "a stranger", amount: ask, cause }
-    unlocked = model.unlocked_by(plan.sponsors, gifts + [next], gifts.size)
+    unlocked = model.unlocked_by(appeal.sponsors, gifts + [next], gifts.size)
     "{dollars(ask)} → {dollars(ask + unlocked)}"
   })
 
@@ -183,9 +183,9 @@ fn in_all_turns(night: Night, ask: Amount) -> Text {
 }
 
 fn three_causes(goal: Amount, offer: Str, lines: [Str]) -> Night {
-  var plan = Appeal.parse(samples.supper([sponsor("Bank", [offer])]).appeal_text())
-  plan.causes = ["Roof", "Youth", "Pantry"].map(name => Cause { name, goal })
-  Night.new(plan, pledge_list.rows(samples.list_text(lines)), at("20:00"))
+  var appeal = Appeal.parse(samples.supper([sponsor("Bank", [offer])]).appeal_text())
+  appeal.causes = ["Roof", "Youth", "Pantry"].map(name => Cause { name, goal })
+  Night.new(appeal, pledge_list.rows(samples.list_text(lines)), at("20:00"))
 }
 
 // The pieces of a line that two spaces set apart, each with the column of its middle.
@@ -219,9 +219,9 @@ fn labels(screen: Str) -> List<Text> {
 
 // The labels of each turn, on a screen of this size, until every cause has had one.
 fn labels_in_turn(names: [Text], size: (Int, Int) = (80, 24)) -> List<List<Text>> {
-  var plan = Appeal.parse(samples.gala().appeal_text())
-  plan.causes = names.map(name => Cause { name, goal: 5_000 })
-  night = Night.new(plan, [], at("20:00"))
+  var appeal = Appeal.parse(samples.gala().appeal_text())
+  appeal.causes = names.map(name => Cause { name, goal: 5_000 })
+  night = Night.new(appeal, [], at("20:00"))
   var turns = List<List<Text>>()
   while turns.sum(shown => shown.size) < names.size {
     turns.push(labels(drawn(night, size, turn_time * turns.size)))

@@ -10,30 +10,30 @@ import ./tally { cents_for }
 data Donor { name: Text, rows: List<Size>, given: List<Money> }
 
 // The donors are in the order of their first gifts.
-fn donors_of(current: Night) -> List<Donor> {
+fn donors_of(night: Night) -> List<Donor> {
   // **The donors are as many as the board counts, and hold just what each cause was given.**
-  claim result.size == current.donor_count
-  claim every donor in result { donor.given.size == current.appeal.causes.size }
-  claim every cause, fund in current.tally.funds {
+  claim result.size == night.donor_count
+  claim every donor in result { donor.given.size == night.appeal.causes.size }
+  claim every cause, fund in night.tally.funds {
     result.sum(donor => donor.given[cause]) == fund.given
   }
 
-  spec gifts = gifts_of(current.arrivals)
+  spec gifts = gifts_of(night.arrivals)
   var donors = List<Donor>(), places = Map<Text, Size>()
-  for position, arrival in current.arrivals {
+  for position, arrival in night.arrivals {
     invariant donors.size == covered_donors(Scope {}, gifts[..position])
     invariant every key: Text {
       places.has(key) == has_given(key, Scope {}, gifts[..position])
     }
 
     invariant every _, place in places { place < donors.size }
-    invariant every donor in donors { donor.given.size == current.appeal.causes.size }
-    invariant every cause in 0..current.appeal.causes.size {
+    invariant every donor in donors { donor.given.size == night.appeal.causes.size }
+    invariant every cause in 0..night.appeal.causes.size {
       donors.sum(donor => donor.given[cause].units) == cents_for(cause, gifts[..position])
     }
 
     gift = arrival.gift
-    row = current.pledges[arrival.pledge].row
+    row = night.pledges[arrival.pledge].row
     place: Size = if gift.donor is some(key) {
       places.get_or_insert(key, donors.size)
     } else {
@@ -42,11 +42,7 @@ fn donors_of(current: Night) -> List<Donor> {
 
     if place == donors.size {
       name: Text = if gift.donor is none { "Anonymous" } else { row.cells.donor }
-      donors.push(Donor {
-        name,
-        rows: [],
-        given: List.filled(current.appeal.causes.size, Money(0)),
-      })
+      donors.push(Donor { name, rows: [], given: List.filled(night.appeal.causes.size, Money(0)) })
     }
 
     donors[place].rows.push(row.number)
@@ -56,10 +52,10 @@ fn donors_of(current: Night) -> List<Donor> {
   donors
 }
 
-pub fn causes_table(current: Night) -> Text {
+pub fn causes_table(night: Night) -> Text {
   var sheet = start_table(["cause", "goal", "given", "sponsored", "raised"])
-  for index, cause in current.appeal.causes {
-    fund = current.tally.funds[index]
+  for index, cause in night.appeal.causes {
+    fund = night.tally.funds[index]
     sheet.write_cell(cause.name)
     end_row(edit sheet, [cause.goal, fund.given, fund.matched, fund.total()])
   }
@@ -67,11 +63,11 @@ pub fn causes_table(current: Night) -> Text {
   finish_table(edit sheet)
 }
 
-pub fn donors_table(current: Night) -> Text {
+pub fn donors_table(night: Night) -> Text {
   var headings: List<Text> = ["donor", "rows", "total"]
-  for cause in current.appeal.causes { headings.push(cause.name) }
+  for cause in night.appeal.causes { headings.push(cause.name) }
   var sheet = start_table(headings)
-  for donor in donors_of(current) {
+  for donor in donors_of(night) {
     sheet.write_cell(donor.name)
     sheet.write_cell(donor.rows.sorted().map(number => "{number}").join(" "))
     end_row(edit sheet, [donor.given.sum()] + donor.given)

@@ -26,13 +26,13 @@ test "with no pledges, there are no donors and the causes have nothing" {
 }
 
 test "a donor's place and spelling are from their earliest gift that counts" {
-  current = auction([
+  night = auction([
     "18:00,bo li,0,Roof",
     "19:30,BO LI,1,Roof",
     "19:20,Ann,2,Roof",
     "19:10,Bo Li,4,Roof",
   ]).night()
-  expect donors_table(current).lines()[1..] == ["Bo Li,3 5,5.00,5.00,0.00", "Ann,4,2.00,2.00,0.00"]
+  expect donors_table(night).lines()[1..] == ["Bo Li,3 5,5.00,5.00,0.00", "Ann,4,2.00,2.00,0.00"]
 }
 
 test "a spreadsheet can read an accented name, and won't run one as a formula" {
@@ -70,19 +70,19 @@ test "the tables agree with the list, with each other and with the board" (
   sponsors: List<SmallSponsor>,
   small: List<SmallRow>,
 ) {
-  current = Night.new(appeal_of(sponsors), rows_of(small), WallTime(5))
-  donors = copy csv.rows(donors_table(current), ',')[1..]
-  expect donors == expected_donors(small) and donors.size == current.donor_count
+  night = Night.new(appeal_of(sponsors), rows_of(small), WallTime(5))
+  donors = copy csv.rows(donors_table(night), ',')[1..]
+  expect donors == expected_donors(small) and donors.size == night.donor_count
 
-  causes = csv.rows(causes_table(current), ',')
+  causes = csv.rows(causes_table(night), ',')
   gifts = model.counted(small, 5)
   for cause, name in cause_names {
     given = donors.sum(cells => Money.read(cells[3 + cause]) else panic("it isn't an amount"))
-    sponsored = current.appeal.sponsors
+    sponsored = night.appeal.sponsors
       .flat_map(sponsor => model.payments(sponsor, gifts))
       .filter(paid => gifts[paid.gift].cause == cause)
       .sum(paid => paid.amount)
     expect causes[1 + cause].join(",") == "{name},1.00,{given},{sponsored},{given + sponsored}"
-    expect given + sponsored == current.tally.funds[cause].total()
+    expect given + sponsored == night.tally.funds[cause].total()
   }
 }

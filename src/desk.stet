@@ -55,7 +55,8 @@ pub type Desk {
 }
   // **The night is never stale.** It's the one for the clock, and for each file's last good text.
   claim @night.value.is_current(@now)
-  claim Appeal.parse(@appeal_file.text.value) returns plan and identical(plan, @night.value.appeal)
+  claim Appeal.parse(@appeal_file.text.value) returns appeal
+    and identical(appeal, @night.value.appeal)
   claim pledge_list.rows(@list_file.text.value) returns rows and rows == @night.value.rows()
 
 pub fn Desk.open(appeal_path: Path, list_path: Path, now: WallTime) -> Desk {
@@ -76,10 +77,10 @@ fn Desk.read(
   now: WallTime,
   prepare_list: fn() fails Problem,
 ) -> Desk {
-  (appeal_file, plan) = Followed.of(appeal_path, read_text(appeal_path), Appeal.parse)
+  (appeal_file, appeal) = Followed.of(appeal_path, read_text(appeal_path), Appeal.parse)
   prepare_list()
   (list_file, rows) = Followed.of(list_path, read_text(list_path), pledge_list.rows)
-  Desk { appeal_file, list_file, night: Frozen.of(Night.new(plan, rows, now)), now }
+  Desk { appeal_file, list_file, night: Frozen.of(Night.new(appeal, rows, now)), now }
 }
 
 // Creates the list, unless it's there or another volunteer gets there first.
@@ -93,7 +94,7 @@ pub fn Desk.refresh(edit self, now: WallTime) {
   claim @now == now
 
   (@now, @warnings) = (now, [])
-  new_plan = @appeal_file.reread(Appeal.parse) catch e {
+  new_appeal = @appeal_file.reread(Appeal.parse) catch e {
     @warnings.push(e.message)
     none
   }
@@ -103,9 +104,9 @@ pub fn Desk.refresh(edit self, now: WallTime) {
     none
   }
 
-  if new_plan is none and new_rows is none and @night.holds_at(now) { return }
+  if new_appeal is none and new_rows is none and @night.holds_at(now) { return }
   rows = new_rows else @night.pledges.map(pledge => pledge.row)
-  @night = Frozen.of(Night.new(new_plan else copy @night.appeal, rows, now))
+  @night = Frozen.of(Night.new(new_appeal else copy @night.appeal, rows, now))
 }
 
 // Puts a new or corrected pledge in the list. After a failure, the same entry can be tried again.

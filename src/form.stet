@@ -39,12 +39,12 @@ pub fn Form.show(edit self, edit desk: Desk) -> Outcome {
 }
 
 // Returns true if Enter is pressed in any of them.
-fn Form.fields(edit self, plan: Appeal) -> Bool {
+fn Form.fields(edit self, appeal: Appeal) -> Bool {
   is_new = @entry.original is none
   entered = [
     field("Donor", edit @typed.donor, "Anonymous"),
     field("Amount", edit @typed.amount, if is_new { "" } else { "0 withdraws the pledge" }),
-    field("Cause", edit @typed.cause, plan.causes.map(cause => cause.name).join(", ")),
+    field("Cause", edit @typed.cause, appeal.causes.map(cause => cause.name).join(", ")),
     field("Time", edit @typed.time, if is_new { "now" } else { "" }),
   ]
 
@@ -82,25 +82,25 @@ fn Form.submit(edit self, edit desk: Desk) -> Outcome {
 
 // A correction never takes the present time, which would move it past other gifts.
 fn Form.completed(self, desk: Desk) -> Cells {
-  plan = desk.night.appeal
+  appeal = desk.night.appeal
   var cells = Cells {
     time: unicode.trim(@typed.time),
     donor: unicode.trim(@typed.donor),
     amount: unicode.trim(@typed.amount),
-    cause: spelled_out(unicode.trim(@typed.cause), plan),
+    cause: spelled_out(unicode.trim(@typed.cause), appeal),
   }
 
   if cells.time.is_empty() and @entry.original is none {
-    cells.time = pledge_time.written(desk.now, plan.date)
+    cells.time = pledge_time.written(desk.now, appeal.date)
   }
 
   cells
 }
 
 // A cause's first letters will do, if they fit no other.
-fn spelled_out(typed: Str, plan: Appeal) -> Text {
-  if plan.find_cause(typed) is some(index) { return plan.causes[index].name }
+fn spelled_out(typed: Str, appeal: Appeal) -> Text {
+  if appeal.find_cause(typed) is some(index) { return appeal.causes[index].name }
   key = unicode.name_key(typed)
-  fitting = plan.causes.filter(cause => unicode.name_key(cause.name).starts_with(key))
+  fitting = appeal.causes.filter(cause => unicode.name_key(cause.name).starts_with(key))
   if fitting is [only] { only.name } else { typed }
 }

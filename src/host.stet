@@ -19,17 +19,17 @@ fn distance(chance: Chance, typical: Amount) -> i128 {
 }
 
 // A bonus that's open comes before any that hasn't started, and the larger prize breaks a tie.
-fn nearest(current: Night, now: WallTime) -> Chance? {
+fn nearest(night: Night, now: WallTime) -> Chance? {
   var chances = List<Chance>()
-  for sponsor in current.tally.accounts {
+  for sponsor in night.tally.accounts {
     for index in 0..sponsor.offers.size {
-      if Chance.of(sponsor, index, current.appeal.causes.size, now) is some(chance) {
+      if Chance.of(sponsor, index, night.appeal.causes.size, now) is some(chance) {
         chances.push(chance)
       }
     }
   }
 
-  typical = current.median_gift else assumed_gift
+  typical = night.median_gift else assumed_gift
   chances.min_by(
     chance => (max(chance.scope.from else now, now), distance(chance, typical), -chance.prize)
   )
@@ -52,10 +52,10 @@ fn outcome(chance: Chance) -> Text {
   }
 }
 
-fn sentence(chance: Chance, plan: Appeal, now: WallTime) -> Text {
+fn sentence(chance: Chance, appeal: Appeal, now: WallTime) -> Text {
   var text = ""
   if chance.scope.from is some(start) and now < start {
-    text += "From {start.written(plan.date)}, "
+    text += "From {start.written(appeal.date)}, "
   }
 
   text += match chance.need {
@@ -63,14 +63,14 @@ fn sentence(chance: Chance, plan: Appeal, now: WallTime) -> Text {
     :total(total) => "{dollars(total)} more in {gifts_in(chance.manner)}"
   }
 
-  text += wording.conditions(chance.scope, plan)
-  if chance.scope.until is some(end) { text += " before {end.written(plan.date)}" }
+  text += wording.conditions(chance.scope, appeal)
+  if chance.scope.until is some(end) { text += " before {end.written(appeal.date)}" }
   "{text} {outcome(chance)}."
 }
 
-pub fn line(current: Night, now: WallTime) -> Text {
-  if nearest(current, now) is some(chance) { return sentence(chance, current.appeal, now) }
-  is_any_left = current.tally.accounts.any(sponsor => {
+pub fn line(night: Night, now: WallTime) -> Text {
+  if nearest(night, now) is some(chance) { return sentence(chance, night.appeal, now) }
+  is_any_left = night.tally.accounts.any(sponsor => {
     sponsor.offers.any(progress => sponsor.is_live_bonus(progress, now))
   })
 

@@ -151,8 +151,8 @@ test "a bonus for any of the causes can be named" {
     until: none,
   }
 
-  plan = model.appeal_of([SmallSponsor { cap: none, offers: [pledged] }])
-  expect line(Night.new(plan, [], WallTime(0)), WallTime(0))
+  appeal = model.appeal_of([SmallSponsor { cap: none, offers: [pledged] }])
+  expect line(Night.new(appeal, [], WallTime(0)), WallTime(0))
     == "1 new donor to {model.cause_names[cause]} will win $1 from Bank."
 }
 
@@ -207,10 +207,10 @@ test "the line's words come true, whatever is entered afterwards and at whatever
   later: List<SmallRow>,
   second: Second,
 ) {
-  (plan, now) = (model.appeal_of([small]), WallTime(second))
-  before = Night.new(plan, model.rows_of(earlier), now)
+  (appeal, now) = (model.appeal_of([small]), WallTime(second))
+  before = Night.new(appeal, model.rows_of(earlier), now)
   chance = nearest(before, now) else return
-  after = Night.new(plan, model.rows_of(earlier + later + asked_for(chance, second)), WallTime(5))
+  after = Night.new(appeal, model.rows_of(earlier + later + asked_for(chance, second)), WallTime(5))
   said = line(before, now)
   for index, progress in after.tally.accounts[0].offers {
     if Chance.of(before.tally.accounts[0], index, 3, now) != chance { continue }

@@ -8,25 +8,25 @@ import ./statement { Line, Statement }
 import ./wording
 
 // The statement has to be for the gifts of this night.
-pub fn text(made: Statement, current: Night) -> Text {
-  plan = current.appeal
+pub fn text(made: Statement, night: Night) -> Text {
+  appeal = night.appeal
   var letter = ""
-  add_line(edit letter, plan.title)
-  add_line(edit letter, "{plan.date}")
+  add_line(edit letter, appeal.title)
+  add_line(edit letter, "{appeal.date}")
   add_line(edit letter, "")
   add_line(edit letter, wording.bill(made.account))
   for cause, part in made.by_cause {
     if part > 0 {
-      add_line(edit letter, "  {dollars(part)} to {plan.causes[cause].name}")
+      add_line(edit letter, "  {dollars(part)} to {appeal.causes[cause].name}")
     }
   }
 
   for index, item in made.items {
     progress = made.account.offers[index]
-    terms = wording.full_terms(progress.offer, plan, :counted)
+    terms = wording.full_terms(progress.offer, appeal, :counted)
     add_line(edit letter, "")
     add_line(edit letter, "{terms}: paid {dollars(item.paid)}")
-    for line in item.lines { add_line(edit letter, "  {payment(line, current)}") }
+    for line in item.lines { add_line(edit letter, "  {payment(line, night)}") }
     if how_far(progress) is some(reached) { add_line(edit letter, "  Not reached: {reached}") }
   }
 
@@ -39,11 +39,11 @@ fn add_line(edit letter: Text, line: Str) {
   letter.push('\n')
 }
 
-fn payment(line: Line, current: Night) -> Text {
-  arrival = current.arrivals[line.gift]
-  row = current.pledges[arrival.pledge].row.number
+fn payment(line: Line, night: Night) -> Text {
+  arrival = night.arrivals[line.gift]
+  row = night.pledges[arrival.pledge].row.number
   given = arrival.gift
-  cause = current.appeal.causes[given.cause].name
+  cause = night.appeal.causes[given.cause].name
   reason: Text = if line.cut is some(cut) { " ({cut.words})" } else { "" }
   "Row {row}, {given.at.with_date()}, {cause}, gift of {dollars(given.amount)}: "
     + "paid {dollars(line.paid)}{reason}"

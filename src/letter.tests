@@ -3,10 +3,10 @@ import ./roster { Roster }
 import ./samples { auction, night_of, sponsor, staff_lines, staff_match }
 import ./wall_time { WallTime }
 
-fn letter_to(index: Size, current: Night) -> List<Text> {
-  plan = current.appeal
-  gifts = current.arrivals.map(arrival => arrival.gift)
-  written = text(Statement.new(plan.sponsors[index], plan.causes.size, gifts), current)
+fn letter_to(index: Size, night: Night) -> List<Text> {
+  appeal = night.appeal
+  gifts = night.arrivals.map(arrival => arrival.gift)
+  written = text(Statement.new(appeal.sponsors[index], appeal.causes.size, gifts), night)
   written.lines().map(line => copy line)
 }
 
@@ -83,9 +83,9 @@ test "a bonus got only as far as the gifts that it covers" {
 
 test "a line has the row that the pledges page shows, and the gift's own date" {
   doubling = sponsor("Bank", [`"percent": 100, "cap": 100`])
-  current = night_of([doubling], [",,,", "00:30:05,Ann,5,roof"], "01:00")
-  expect current.pledges[0].row.number == 3
-  expect letter_to(0, current).last() == "  Row 3, 2027-03-07 00:30:05, Roof, gift of $5: paid $5"
+  night = night_of([doubling], [",,,", "00:30:05,Ann,5,roof"], "01:00")
+  expect night.pledges[0].row.number == 3
+  expect letter_to(0, night).last() == "  Row 3, 2027-03-07 00:30:05, Roof, gift of $5: paid $5"
 }
 
 test "a statement says that a match is for listed people, and names none of them" {
@@ -111,9 +111,9 @@ test "a statement is the same whatever the donors are called, and whoever else s
   others: List<SmallSponsor>,
   small: List<SmallRow>,
 ) {
-  var plan = appeal_of(others + [own]), renamed = rows_of(small)
-  for index in 0..others.size { plan.sponsors[index].name = "Rival" }
-  for edit terms in plan.sponsors[others.size].offers {
+  var appeal = appeal_of(others + [own]), renamed = rows_of(small)
+  for index in 0..others.size { appeal.sponsors[index].name = "Rival" }
+  for edit terms in appeal.sponsors[others.size].offers {
     if edit terms.scope.donors is some(roster) {
       roster = Roster.new(roster.names.map(name => name.replace("donor", "Someone")))
     }
@@ -123,6 +123,6 @@ test "a statement is the same whatever the donors are called, and whoever else s
     row.cells.donor = row.cells.donor.replace("donor", "Someone")
   }
 
-  expect letter_to(others.size, Night.new(plan, renamed, WallTime(5)))
+  expect letter_to(others.size, Night.new(appeal, renamed, WallTime(5)))
     == letter_to(0, Night.new(appeal_of([own]), rows_of(small), WallTime(5)))
 }

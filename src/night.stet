@@ -75,30 +75,30 @@ pub spec fn Night.is_current(self, now: WallTime) -> Bool {
 }
 
 // A sound row counts from its time on, and no other row ever does.
-spec fn stands_as(standing: Standing, row: Row, plan: Appeal, now: WallTime) -> Bool {
+spec fn stands_as(standing: Standing, row: Row, appeal: Appeal, now: WallTime) -> Bool {
   match standing {
-    :counted(given) => pledged_in(row, plan) == given and given.at <= now
-    :waiting(given) => pledged_in(row, plan) == given and now < given.at
-    :withdrawn | :faulty(_) => pledged_in(row, plan) is none
+    :counted(given) => pledged_in(row, appeal) == given and given.at <= now
+    :waiting(given) => pledged_in(row, appeal) == given and now < given.at
+    :withdrawn | :faulty(_) => pledged_in(row, appeal) is none
   }
 }
 
-spec fn pledged_in(row: Row, plan: Appeal) -> Gift? {
+spec fn pledged_in(row: Row, appeal: Appeal) -> Gift? {
   if row.overflow is not none { return none }
-  if read_gift(row.cells, plan) returns pledged { pledged } else { none }
+  if read_gift(row.cells, appeal) returns pledged { pledged } else { none }
 }
 
 pub spec fn Night.rows(self) -> [Row] { @pledges.map(pledge => pledge.row) }
 
-pub fn Night.new(take plan: Appeal, rows: [Row], now: WallTime) -> Night {
-  claim identical(result.appeal, plan) and result.rows() == rows and result.is_current(now)
+pub fn Night.new(take appeal: Appeal, rows: [Row], now: WallTime) -> Night {
+  claim identical(result.appeal, appeal) and result.rows() == rows and result.is_current(now)
 
-  pledges = rows.map(row => Pledge { row, standing: standing_of(row, plan, now) })
+  pledges = rows.map(row => Pledge { row, standing: standing_of(row, appeal, now) })
   arrivals = arrivals_of(pledges)
   gifts = arrivals.map(arrival => arrival.gift)
-  totals = Tally.new(plan, gifts)
+  totals = Tally.new(appeal, gifts)
   Night {
-    appeal: plan,
+    appeal,
     pledges,
     tally: totals,
     donor_count: count_donors(gifts),
@@ -187,11 +187,11 @@ pub fn Night.holds_at(self, now: WallTime) -> Bool {
   })
 }
 
-fn standing_of(row: Row, plan: Appeal, now: WallTime) -> Standing {
-  claim stands_as(result, row, plan, now)
+fn standing_of(row: Row, appeal: Appeal, now: WallTime) -> Standing {
+  claim stands_as(result, row, appeal, now)
 
   if row.overflow is some(overflow) { return :faulty(overflow.reason()) }
-  pledged = read_gift(row.cells, plan) catch e { return :faulty(e.message) }
+  pledged = read_gift(row.cells, appeal) catch e { return :faulty(e.message) }
   given = pledged else return :withdrawn
   if given.at <= now { :counted(given) } else { :waiting(given) }
 }
@@ -208,11 +208,11 @@ pub fn is_withdrawal(cells: Cells) -> Bool {
 }
 
 // Returns none for a withdrawal, whatever its other cells hold.
-pub fn read_gift(cells: Cells, plan: Appeal) -> Gift? {
+pub fn read_gift(cells: Cells, appeal: Appeal) -> Gift? {
   amount = try read_amount(cells)
   Gift {
-    cause: plan.read_cause(cells.cause),
-    at: pledge_time.read(cells.time, plan.date),
+    cause: appeal.read_cause(cells.cause),
+    at: pledge_time.read(cells.time, appeal.date),
     donor: donor_key(cells.donor),
     amount,
   }

@@ -15,22 +15,22 @@ table status_style(status: Status) -> Style {
   :used_up or :expired => Style { dim: true }
 }
 
-fn status_of(sponsor: Account, index: Size, plan: Appeal, now: WallTime) -> (Text, Style) {
-  if is_out_of_reach(sponsor, index, plan.causes.size, now) {
+fn status_of(sponsor: Account, index: Size, appeal: Appeal, now: WallTime) -> (Text, Style) {
+  if is_out_of_reach(sponsor, index, appeal.causes.size, now) {
     return ("Out of reach", Style { dim: true })
   }
 
   progress = sponsor.offers[index]
-  (wording.status(sponsor, progress, plan, now), status_style(sponsor.status(progress, now)))
+  (wording.status(sponsor, progress, appeal, now), status_style(sponsor.status(progress, now)))
 }
 
-pub fn brief(sponsor: Account, index: Size, plan: Appeal, now: WallTime) {
+pub fn brief(sponsor: Account, index: Size, appeal: Appeal, now: WallTime) {
   progress = sponsor.offers[index]
   is_over = sponsor.status(progress, now) is :used_up | :expired
-  (status, style) = status_of(sponsor, index, plan, now)
+  (status, style) = status_of(sponsor, index, appeal, now)
   ui.column(style: Style { dim: is_over }, () => {
     ui.label(sponsor.name, style: Style { bold: true })
-    ui.text(wording.headline(progress.offer, plan, :named))
+    ui.text(wording.headline(progress.offer, appeal, :named))
     ui.text(status, style: style)
   })
 }
@@ -39,29 +39,29 @@ pub fn brief(sponsor: Account, index: Size, plan: Appeal, now: WallTime) {
 pub fn brief_rows(
   sponsor: Account,
   index: Size,
-  plan: Appeal,
+  appeal: Appeal,
   now: WallTime,
   columns: Size,
 ) -> Int {
-  headline = wording.headline(sponsor.offers[index].offer, plan, :named)
-  (status, _) = status_of(sponsor, index, plan, now)
+  headline = wording.headline(sponsor.offers[index].offer, appeal, :named)
+  (status, _) = status_of(sponsor, index, appeal, now)
   1 + tui.wrap([Run { text: "{headline}\n{status}" }], columns).size
 }
 
-pub fn page(current: Night, now: WallTime) {
+pub fn page(night: Night, now: WallTime) {
   ui.scroll("offers", () => {
-    if current.tally.accounts.is_empty() { ui.label("There are no sponsors yet.") }
-    for sponsor in current.tally.accounts { statement(sponsor, current.appeal, now) }
+    if night.tally.accounts.is_empty() { ui.label("There are no sponsors yet.") }
+    for sponsor in night.tally.accounts { statement(sponsor, night.appeal, now) }
   })
 }
 
-fn statement(sponsor: Account, plan: Appeal, now: WallTime) {
+fn statement(sponsor: Account, appeal: Appeal, now: WallTime) {
   ui.separator()
   ui.text(wording.bill(sponsor), style: Style { bold: true })
   for index, progress in sponsor.offers {
     ui.row(gap: 2, padding: (2, 0), () => {
-      ui.text(wording.full_terms(progress.offer, plan, :named), width: :fill)
-      (status, style) = status_of(sponsor, index, plan, now)
+      ui.text(wording.full_terms(progress.offer, appeal, :named), width: :fill)
+      (status, style) = status_of(sponsor, index, appeal, now)
       ui.label(status, style: style)
     })
   }

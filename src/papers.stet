@@ -9,22 +9,22 @@ import ./problem { Problem }
 import ./statement { Statement }
 
 // Returns a line for each sponsor, with their statement's name and what they pay.
-pub fn write(current: Night, folder: Path) -> List<Text> {
+pub fn write(night: Night, folder: Path) -> List<Text> {
   // **Nothing is written while a pledge is to fix or dated later,** and no other pledge is in the
   // way.
   claim (fails Unsettled)
-    == current.pledges.any(pledge => pledge.standing is :faulty(_) | :waiting(_))
+    == night.pledges.any(pledge => pledge.standing is :faulty(_) | :waiting(_))
   claim before file_trees.save_tree_with(_, _, _) {
-    current.pledges.all(pledge => pledge.standing is :counted(_) | :withdrawn)
+    night.pledges.all(pledge => pledge.standing is :counted(_) | :withdrawn)
   }
 
-  rows = reasons_to_wait(current.pledges)
+  rows = reasons_to_wait(night.pledges)
   if not rows.is_empty() { fail Unsettled { rows } }
-  save(current, folder) catch e {
+  save(night, folder) catch e {
     fail Problem { message: "can't write the papers: {e.operator_message()}" }
   }
 
-  accounts = current.tally.accounts
+  accounts = night.tally.accounts
   List.filled_by(accounts.size, index => {
     "{statement_name(index)}: {accounts[index].name} pays {dollars(accounts[index].paid)}"
   })
@@ -45,9 +45,9 @@ fn reasons_to_wait(pledges: [Pledge]) -> List<Text> {
 fn statement_name(sponsor: Size) -> Text { "sponsor-{sponsor + 1}.txt" }
 
 // The folder is filled under another name, and takes its own only if that's still free.
-fn save(current: Night, folder: Path) {
-  plan = current.appeal
-  gifts = current.arrivals.map(arrival => arrival.gift)
+fn save(night: Night, folder: Path) {
+  appeal = night.appeal
+  gifts = night.arrivals.map(arrival => arrival.gift)
   options = system.TreeOptions {
     max_total_bytes: Size.largest(),
     max_entries: Size.largest(),
@@ -55,13 +55,13 @@ fn save(current: Night, folder: Path) {
   }
 
   file_trees.save_tree_with(folder, options, (edit tree) => {
-    for index, sponsor in plan.sponsors {
-      made = Statement.new(sponsor, plan.causes.size, gifts)
-      add_paper(edit tree, statement_name(index), letter.text(made, current))
+    for index, sponsor in appeal.sponsors {
+      made = Statement.new(sponsor, appeal.causes.size, gifts)
+      add_paper(edit tree, statement_name(index), letter.text(made, night))
     }
 
-    add_paper(edit tree, "causes.csv", books.causes_table(current))
-    add_paper(edit tree, "donors.csv", books.donors_table(current))
+    add_paper(edit tree, "causes.csv", books.causes_table(night))
+    add_paper(edit tree, "donors.csv", books.donors_table(night))
   })
 }
 

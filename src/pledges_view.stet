@@ -21,8 +21,8 @@ table remark(standing: Standing) -> (Str, Style) {
 }
 
 // Returns the position of the selected pledge.
-pub fn page(current: Night, selected: Size) -> Size {
-  pledges = current.pledges
+pub fn page(night: Night, selected: Size) -> Size {
+  pledges = night.pledges
   chosen = ui.table_list("pledges", columns, pledges.size, selected, (row, column) => {
     pledge = pledges[row]
     ui.label(cell(pledge, column), style: remark(pledge.standing).1, align: columns[column].align)
@@ -66,9 +66,9 @@ fn next_faulty(pledges: [Pledge], selected: Size) -> Size? {
 }
 
 // Shown on every page, so that no pledge is left out of the totals unnoticed.
-pub fn uncounted(current: Night) {
-  waiting = current.pledges.count(pledge => pledge.standing is :waiting(_))
-  faulty = current.pledges.count(pledge => pledge.standing is :faulty(_))
+pub fn uncounted(night: Night) {
+  waiting = night.pledges.count(pledge => pledge.standing is :waiting(_))
+  faulty = night.pledges.count(pledge => pledge.standing is :faulty(_))
   if waiting > 0 {
     ui.label("{waiting.with_commas()} dated later", style: Style { dim: true })
   }

@@ -4,17 +4,17 @@ test "a tally agrees with the model to the cent" (
   sponsors: List<SmallSponsor>,
   small: List<SmallGift>,
 ) {
-  plan = model.appeal_of(sponsors)
+  appeal = model.appeal_of(sponsors)
   gifts = small.map(each => each.full())
-  tally = Tally.new(plan, gifts)
+  tally = Tally.new(appeal, gifts)
   expect tally.accounts.map(each => each.paid)
-    == plan.sponsors.map(sponsor => model.owed(sponsor, gifts))
+    == appeal.sponsors.map(sponsor => model.owed(sponsor, gifts))
 
   var funds = List.filled(3, Fund {})
   for index, given in gifts {
-    unlocked = model.unlocked_by(plan.sponsors, gifts, index)
+    unlocked = model.unlocked_by(appeal.sponsors, gifts, index)
     expect tally.unlocked[index] == unlocked
-    expect Tally.new(plan, gifts[..index]).would_unlock(given) == unlocked
+    expect Tally.new(appeal, gifts[..index]).would_unlock(given) == unlocked
     funds[given.cause].given += given.amount
     funds[given.cause].matched += unlocked
   }

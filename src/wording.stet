@@ -22,10 +22,10 @@ pub fn ordinal(number: Int) -> Text {
 }
 
 // The words that go after "gifts", such as " of $50+ to Roof".
-pub fn conditions(scope: Scope, plan: Appeal) -> Text {
+pub fn conditions(scope: Scope, appeal: Appeal) -> Text {
   var text = ""
   if scope.min_gift is some(least) { text += " of {dollars(least)}+" }
-  if scope.cause is some(cause) { text += " to {plan.causes[cause].name}" }
+  if scope.cause is some(cause) { text += " to {appeal.causes[cause].name}" }
   text
 }
 
@@ -44,8 +44,8 @@ fn whose(roster: Roster, people: People) -> Text {
   }
 }
 
-pub fn headline(terms: Offer, plan: Appeal, people: People) -> Text {
-  var which = conditions(terms.scope, plan)
+pub fn headline(terms: Offer, appeal: Appeal, people: People) -> Text {
+  var which = conditions(terms.scope, appeal)
   if terms.scope.donors is some(roster) { which += " by {whose(roster, people)}" }
   match terms.reward {
     :share(percent, per_gift) => {
@@ -63,10 +63,10 @@ pub fn headline(terms: Offer, plan: Appeal, people: People) -> Text {
   }
 }
 
-pub fn full_terms(terms: Offer, plan: Appeal, people: People) -> Text {
-  var text = headline(terms, plan, people)
-  if terms.scope.from is some(start) { text += ", from {start.written(plan.date)}" }
-  if terms.scope.until is some(end) { text += ", until {end.written(plan.date)}" }
+pub fn full_terms(terms: Offer, appeal: Appeal, people: People) -> Text {
+  var text = headline(terms, appeal, people)
+  if terms.scope.from is some(start) { text += ", from {start.written(appeal.date)}" }
+  if terms.scope.until is some(end) { text += ", until {end.written(appeal.date)}" }
   text
 }
 
@@ -75,14 +75,14 @@ pub fn bill(sponsor: Account) -> Text {
   "{sponsor.name} pays {dollars(sponsor.paid)}{limit}"
 }
 
-pub fn status(sponsor: Account, progress: Progress, plan: Appeal, now: WallTime) -> Text {
+pub fn status(sponsor: Account, progress: Progress, appeal: Appeal, now: WallTime) -> Text {
   paid = dollars(progress.paid)
   match sponsor.status(progress, now) {
-    :upcoming(start) => "Starts {soon(start, plan, now)}"
+    :upcoming(start) => "Starts {soon(start, appeal, now)}"
     :open => {
       left = "{dollars(sponsor.left(progress))} left"
       if progress.offer.scope.until is some(end) {
-        "{left}, ends {soon(end, plan, now)}"
+        "{left}, ends {soon(end, appeal, now)}"
       } else {
         left
       }
@@ -93,8 +93,8 @@ pub fn status(sponsor: Account, progress: Progress, plan: Appeal, now: WallTime)
   }
 }
 
-fn soon(at: WallTime, plan: Appeal, now: WallTime) -> Text {
+fn soon(at: WallTime, appeal: Appeal, now: WallTime) -> Text {
   seconds = Int(at - now)
-  if seconds > countdown_seconds { return "at {at.written(plan.date)}" }
+  if seconds > countdown_seconds { return "at {at.written(appeal.date)}" }
   "in {seconds / 60}:{(seconds % 60).zero_pad(2)}"
 }

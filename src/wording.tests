@@ -18,13 +18,13 @@ test "every term of an offer is put into words" {
     ),
     (`"bonus": 9, "at_total": 100, "cause": "Youth"`, "$9 at $100 in gifts to Youth"),
   )
-  plan = night_of([sponsor("Bank", [fields])], []).appeal
-  expect full_terms(plan.sponsors[0].offers[0], plan, each(People.all)) == words
+  appeal = night_of([sponsor("Bank", [fields])], []).appeal
+  expect full_terms(appeal.sponsors[0].offers[0], appeal, each(People.all)) == words
 }
 
 fn terms_of(fields: Str, people: People) -> Text {
-  plan = night_of([sponsor("Bank", [fields])], []).appeal
-  full_terms(plan.sponsors[0].offers[0], plan, people)
+  appeal = night_of([sponsor("Bank", [fields])], []).appeal
+  full_terms(appeal.sponsors[0].offers[0], appeal, people)
 }
 
 test "a match that lists people names them, or else counts them" {

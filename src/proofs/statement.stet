@@ -5,17 +5,19 @@ part of statement
 pub proof fn statements_fill_funds(
   made: [Statement],
   totals: Tally,
-  plan: Appeal,
+  appeal: Appeal,
   gifts: [Gift],
   cause: Size,
 ) {
-  require totals.follows(plan, gifts), cause < plan.causes.size
-  require made.size == plan.sponsors.size
-  require every at, sponsor in plan.sponsors { made[at].follows(sponsor, plan.causes.size, gifts) }
+  require totals.follows(appeal, gifts), cause < appeal.causes.size
+  require made.size == appeal.sponsors.size
+  require every at, sponsor in appeal.sponsors {
+    made[at].follows(sponsor, appeal.causes.size, gifts)
+  }
 
   claim made.sum(one => one.by_cause[cause].units) == totals.funds[cause].matched.units
 
-  parts_add_up(cause, plan.sponsors, gifts, totals.unlocked)
+  parts_add_up(cause, appeal.sponsors, gifts, totals.unlocked)
 }
 
 proof fn parts_add_up(cause: Int, sponsors: [Sponsor], gifts: [Gift], unlocked: [Money]) {
