@@ -141,14 +141,15 @@ fn cause_column(night: Night, index: Size, label: Label, has_two_rows: Bool, fig
   ui.label(figures.next, style: style, align: :center)
 }
 
-data Listed { sponsor: Size, offer: Size, is_over: Bool }
+data Listed { sponsor_index: Size, offer_index: Size, is_over: Bool }
 
 // Offers that can still pay come first. Those that are over are shown only in the room that's left.
 fn offers(night: Night, now: WallTime) {
   var listed = List<Listed>()
-  for sponsor, account in night.tally.accounts {
-    for offer, progress in account.offers {
-      listed.push(Listed { sponsor, offer, is_over: account.status(progress, now).is_over() })
+  for sponsor_index, account in night.tally.accounts {
+    for offer_index, progress in account.offers {
+      is_over = account.status(progress, now).is_over()
+      listed.push(Listed { sponsor_index, offer_index, is_over })
     }
   }
 
@@ -160,8 +161,8 @@ fn offers(night: Night, now: WallTime) {
     text_columns = max(columns - 2 * offer_padding, 1)
     var height = min_offer_rows
     for item in listed {
-      account = night.tally.accounts[item.sponsor]
-      needed = offers_view.brief_rows(account, item.offer, night.appeal, now, text_columns)
+      account = night.tally.accounts[item.sponsor_index]
+      needed = offers_view.brief_rows(account, item.offer_index, night.appeal, now, text_columns)
       height = max(height, needed)
     }
 
@@ -169,7 +170,8 @@ fn offers(night: Night, now: WallTime) {
     (first, end) = in_turn(max(live, min(listed.size, room)), room)
     ui.column(gap: 1, padding: (offer_padding, 0), () => {
       for item in listed[first..end] {
-        offers_view.brief(night.tally.accounts[item.sponsor], item.offer, night.appeal, now)
+        account = night.tally.accounts[item.sponsor_index]
+        offers_view.brief(account, item.offer_index, night.appeal, now)
       }
     })
   })
@@ -200,12 +202,12 @@ fn gift_line(receipt: Receipt, appeal: Appeal) {
 
 fn celebration(night: Night, now: WallTime) {
   var wins = List<Text>()
-  for sponsor in night.tally.accounts {
-    for progress in sponsor.offers {
+  for account in night.tally.accounts {
+    for progress in account.offers {
       if progress.is_won()
           and progress.last_paid_at is some(at)
           and Int(now - at) < celebration_seconds {
-        wins.push("{dollars(progress.paid)} from {sponsor.name}")
+        wins.push("{dollars(progress.paid)} from {account.name}")
       }
     }
   }

@@ -19,7 +19,7 @@ pub type Manner = any_gifts | one_gift | small_gifts
 // giving those wins `prize`. Whatever other pledges are entered, at any times, they win at least
 // `assured`.
 pub data Chance {
-  sponsor: Text,
+  sponsor_name: Text,
   scope: Scope,
   need: Milestone,
   manner: Manner,
@@ -31,25 +31,25 @@ pub data Chance {
 data Way { cause: CauseId, manner: Manner, prize: Money }
 
 // Returns none unless the offer is a bonus that some way of giving would win.
-pub fn Chance.of(sponsor: Account, index: Size, cause_count: Size, now: WallTime) -> Chance? {
-  require index < sponsor.offers.size
+pub fn Chance.of(account: Account, index: Size, cause_count: Size, now: WallTime) -> Chance? {
+  require index < account.offers.size
 
-  claim if result is some(found) { found.prize > 0 and found.describes(sponsor, index, now) }
+  claim if result is some(found) { found.prize > 0 and found.describes(account, index, now) }
 
-  progress = sponsor.offers[index]
-  if sponsor.status(progress, now).is_over() { return none }
+  progress = account.offers[index]
+  if account.status(progress, now).is_over() { return none }
   need = try need_of(progress)
-  ways = ways_to_meet(need, sponsor, index, cause_count, now)
+  ways = ways_to_meet(need, account, index, cause_count, now)
   best = try ways.max_by(way => way.prize)
   if best.prize <= 0 { return none }
 
   var chance = Chance {
-    sponsor: sponsor.name,
+    sponsor_name: account.name,
     scope: progress.offer.scope,
     need,
     manner: :any_gifts,
     prize: best.prize,
-    assured: assured_of(sponsor, progress),
+    assured: assured_of(account, progress),
   }
 
   // Rule out the ways that would win nothing.
@@ -64,16 +64,16 @@ pub fn Chance.of(sponsor: Account, index: Size, cause_count: Size, now: WallTime
 }
 
 // The chance asks for what the bonus still lacks, in gifts that it covers.
-spec fn Chance.describes(self, sponsor: Account, index: Int, now: WallTime) -> Bool {
-  require 0 <= index < sponsor.offers.size
+spec fn Chance.describes(self, account: Account, index: Int, now: WallTime) -> Bool {
+  require 0 <= index < account.offers.size
 
-  progress = sponsor.offers[index]
+  progress = account.offers[index]
   scope = progress.offer.scope
-  @sponsor == sponsor.name
+  @sponsor_name == account.name
     and not progress.is_won()
     and not scope.has_expired(now)
     and identical(@scope, Scope { ..scope, cause: scope.cause else @scope.cause })
-    and @assured.units == assured_cents(sponsor, progress)
+    and @assured.units == assured_cents(account, progress)
     and match (progress.offer.reward, @need) {
       (:bonus(:donors(count)), :donors(more)) => progress.donors.count + more == count
       (:bonus(:total(total)), :total(more)) => progress.given.units + more.units == total.units
@@ -81,17 +81,17 @@ spec fn Chance.describes(self, sponsor: Account, index: Int, now: WallTime) -> B
     }
 }
 
-spec fn assured_cents(sponsor: Account, progress: Progress) -> Int {
+spec fn assured_cents(account: Account, progress: Progress) -> Int {
   whole = progress.offer.cap.units
-  cap = sponsor.cap else return whole
-  others = sponsor.offers.sum(other => other.offer.cap.units) - whole
+  cap = account.cap else return whole
+  others = account.offers.sum(other => other.offer.cap.units) - whole
   min(max(cap.units - others, 0), whole)
 }
 
 // Whether the offer is a bonus that hasn't ended, but that no way of giving would win at present.
-pub fn is_out_of_reach(sponsor: Account, index: Size, cause_count: Size, now: WallTime) -> Bool {
-  sponsor.is_live_bonus(sponsor.offers[index], now)
-    and Chance.of(sponsor, index, cause_count, now) is none
+pub fn is_out_of_reach(account: Account, index: Size, cause_count: Size, now: WallTime) -> Bool {
+  account.is_live_bonus(account.offers[index], now)
+    and Chance.of(account, index, cause_count, now) is none
 }
 
 fn need_of(progress: Progress) -> Milestone? {
@@ -104,11 +104,11 @@ fn need_of(progress: Progress) -> Milestone? {
 
 // What the sponsor's cap would leave for this offer, if all their others paid in full first. That
 // includes those that have ended, since a card that's entered late can still draw on them.
-fn assured_of(sponsor: Account, progress: Progress) -> Money {
-  claim result.units == assured_cents(sponsor, progress)
+fn assured_of(account: Account, progress: Progress) -> Money {
+  claim result.units == assured_cents(account, progress)
 
-  cap = sponsor.cap else return progress.offer.cap
-  shortfall = max(sponsor.offers.sum(other => other.offer.cap) - cap, 0)
+  cap = account.cap else return progress.offer.cap
+  shortfall = max(account.offers.sum(other => other.offer.cap) - cap, 0)
   max(progress.offer.cap - shortfall, 0)
 }
 
@@ -116,24 +116,24 @@ fn assured_of(sponsor: Account, progress: Progress) -> Money {
 // whom no match lists.
 fn ways_to_meet(
   need: Milestone,
-  sponsor: Account,
+  account: Account,
   index: Size,
   cause_count: Size,
   now: WallTime,
 ) -> List<Way> {
-  require index < sponsor.offers.size
+  require index < account.offers.size
 
   claim every way in result {
-    (sponsor.offers[index].offer.scope.cause else way.cause) == way.cause
+    (account.offers[index].offer.scope.cause else way.cause) == way.cause
   }
 
-  scope = sponsor.offers[index].offer.scope
+  scope = account.offers[index].offer.scope
   var ways = List<Way>()
   for (manner, amount, count) in splits(need, scope.min_gift else 0.01) {
     for cause in 0..cause_count {
       next = Gift { at: max(scope.from else now, now), donor: none, amount, cause }
       if next.is_in(scope) {
-        ways.push(Way { cause, manner, prize: sponsor.would_win(index, next, count) })
+        ways.push(Way { cause, manner, prize: account.would_win(index, next, count) })
       }
     }
   }

@@ -5,17 +5,17 @@ import ./money { Money }
 const scale = 20
 
 fn account_at(now: WallTime, small: SmallSponsor, earlier: [SmallGift], times: Int) -> Account {
-  var sponsor = Account.new(model.appeal_of([small], times).sponsors[0])
+  var account = Account.new(model.appeal_of([small], times).sponsors[0])
   for given in earlier.map(given => given.full(times)) {
-    if given.at <= now { _ = sponsor.add(given) }
+    if given.at <= now { _ = account.add(given) }
   }
 
-  sponsor
+  account
 }
 
 // Gives until the bonus is reached, and returns the account and the number of gifts.
-fn after_giving(sponsor: Account, index: Size, next: Gift) -> (Account, Int) {
-  var after = copy sponsor, count = 0
+fn after_giving(account: Account, index: Size, next: Gift) -> (Account, Int) {
+  var after = copy account, count = 0
   while not after.offers[index].is_won() {
     expect after.offers[index].paid == 0
     _ = after.add(next)
@@ -40,31 +40,31 @@ test "the smallest gifts that meet the need reach the bonus, and one fewer doesn
   second: Second,
 ) {
   now = WallTime(second)
-  sponsor = account_at(now, small, earlier, 1)
-  for index, progress in sponsor.offers {
-    chance = Chance.of(sponsor, index, 3, now) else continue
+  account = account_at(now, small, earlier, 1)
+  for index, progress in account.offers {
+    chance = Chance.of(account, index, 3, now) else continue
     next = first_gift(chance.scope, now, 0.01, chance.scope.cause else 0)
-    (after, count) = after_giving(sponsor, index, next)
+    (after, count) = after_giving(account, index, next)
     expect count == match chance.need {
       :donors(donors) => donors
       :total(total) => total.units.ceil_div(next.amount.units)
     }
 
     paid = after.offers[index].paid
-    expect chance.assured <= paid <= sponsor.left(progress)
-    expect paid == sponsor.left(progress) or after.cap == after.paid
+    expect chance.assured <= paid <= account.left(progress)
+    expect paid == account.left(progress) or after.cap == after.paid
   }
 }
 
 // What the bonus really pays, for each way of giving that's in this scope and manner.
 fn winnings(
-  sponsor: Account,
+  account: Account,
   index: Size,
   scope: Scope,
   manner: Manner,
   now: WallTime,
 ) -> List<Money> {
-  progress = sponsor.offers[index]
+  progress = account.offers[index]
   var amounts: List<Amount> = [1]
   if progress.offer.reward is :bonus(:total(total)) {
     rest = total - progress.given
@@ -78,19 +78,19 @@ fn winnings(
   amounts
     .flat_map(amount => [0, 1, 2].map(cause => first_gift(scope, now, amount, cause)))
     .filter(next => next.is_in(scope))
-    .map(next => after_giving(sponsor, index, next).0.offers[index].paid)
+    .map(next => after_giving(account, index, next).0.offers[index].paid)
 }
 
-fn check_chances(sponsor: Account, now: WallTime) {
-  for index, progress in sponsor.offers {
+fn check_chances(account: Account, now: WallTime) {
+  for index, progress in account.offers {
     if progress.offer.reward is not :bonus(_) or progress.is_won() { continue }
-    every_way = winnings(sponsor, index, progress.offer.scope, :any_gifts, now)
-    chance = Chance.of(sponsor, index, 3, now) else {
+    every_way = winnings(account, index, progress.offer.scope, :any_gifts, now)
+    chance = Chance.of(account, index, 3, now) else {
       expect every_way.all(paid => paid == 0)
       continue
     }
 
-    as_asked = winnings(sponsor, index, chance.scope, chance.manner, now)
+    as_asked = winnings(account, index, chance.scope, chance.manner, now)
     expect as_asked.all(paid => paid > 0 and paid >= chance.assured)
     expect as_asked.max() == chance.prize and every_way.max() == chance.prize
 

@@ -21,9 +21,9 @@ fn distance(chance: Chance, typical: Amount) -> i128 {
 // A bonus that's open comes before any that hasn't started, and the larger prize breaks a tie.
 fn nearest(night: Night, now: WallTime) -> Chance? {
   var chances = List<Chance>()
-  for sponsor in night.tally.accounts {
-    for index in 0..sponsor.offers.size {
-      if Chance.of(sponsor, index, night.appeal.causes.size, now) is some(chance) {
+  for account in night.tally.accounts {
+    for index in 0..account.offers.size {
+      if Chance.of(account, index, night.appeal.causes.size, now) is some(chance) {
         chances.push(chance)
       }
     }
@@ -43,7 +43,7 @@ table gifts_in(manner: Manner) -> Str {
 
 // The line says "will" only if no other gift could take all of the prize away.
 fn outcome(chance: Chance) -> Text {
-  prize = "{dollars(chance.prize)} from {chance.sponsor}"
+  prize = "{dollars(chance.prize)} from {chance.sponsor_name}"
   if chance.assured >= chance.prize { return "will win {prize}" }
   if chance.assured > 0 {
     "will win up to {prize}"
@@ -70,8 +70,8 @@ fn sentence(chance: Chance, appeal: Appeal, now: WallTime) -> Text {
 
 pub fn line(night: Night, now: WallTime) -> Text {
   if nearest(night, now) is some(chance) { return sentence(chance, night.appeal, now) }
-  is_any_left = night.tally.accounts.any(sponsor => {
-    sponsor.offers.any(progress => sponsor.is_live_bonus(progress, now))
+  is_any_left = night.tally.accounts.any(account => {
+    account.offers.any(progress => account.is_live_bonus(progress, now))
   })
 
   if is_any_left { "No bonus is within reach." } else { "There's no bonus left to win." }

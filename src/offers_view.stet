@@ -15,21 +15,21 @@ table status_style(status: Status) -> Style {
   :used_up or :expired => Style { dim: true }
 }
 
-fn status_of(sponsor: Account, index: Size, appeal: Appeal, now: WallTime) -> (Text, Style) {
-  if is_out_of_reach(sponsor, index, appeal.causes.size, now) {
+fn status_of(account: Account, index: Size, appeal: Appeal, now: WallTime) -> (Text, Style) {
+  if is_out_of_reach(account, index, appeal.causes.size, now) {
     return ("Out of reach", Style { dim: true })
   }
 
-  progress = sponsor.offers[index]
-  (wording.status(sponsor, progress, appeal, now), status_style(sponsor.status(progress, now)))
+  progress = account.offers[index]
+  (wording.status(account, progress, appeal, now), status_style(account.status(progress, now)))
 }
 
-pub fn brief(sponsor: Account, index: Size, appeal: Appeal, now: WallTime) {
-  progress = sponsor.offers[index]
-  is_over = sponsor.status(progress, now) is :used_up | :expired
-  (status, style) = status_of(sponsor, index, appeal, now)
+pub fn brief(account: Account, index: Size, appeal: Appeal, now: WallTime) {
+  progress = account.offers[index]
+  is_over = account.status(progress, now) is :used_up | :expired
+  (status, style) = status_of(account, index, appeal, now)
   ui.column(style: Style { dim: is_over }, () => {
-    ui.label(sponsor.name, style: Style { bold: true })
+    ui.label(account.name, style: Style { bold: true })
     ui.text(wording.headline(progress.offer, appeal, :named))
     ui.text(status, style: style)
   })
@@ -37,31 +37,31 @@ pub fn brief(sponsor: Account, index: Size, appeal: Appeal, now: WallTime) {
 
 // The rows that `brief` takes, in this many columns.
 pub fn brief_rows(
-  sponsor: Account,
+  account: Account,
   index: Size,
   appeal: Appeal,
   now: WallTime,
   columns: Size,
 ) -> Int {
-  headline = wording.headline(sponsor.offers[index].offer, appeal, :named)
-  (status, _) = status_of(sponsor, index, appeal, now)
+  headline = wording.headline(account.offers[index].offer, appeal, :named)
+  (status, _) = status_of(account, index, appeal, now)
   1 + tui.wrap([Run { text: "{headline}\n{status}" }], columns).size
 }
 
 pub fn page(night: Night, now: WallTime) {
   ui.scroll("offers", () => {
     if night.tally.accounts.is_empty() { ui.label("There are no sponsors yet.") }
-    for sponsor in night.tally.accounts { statement(sponsor, night.appeal, now) }
+    for account in night.tally.accounts { statement(account, night.appeal, now) }
   })
 }
 
-fn statement(sponsor: Account, appeal: Appeal, now: WallTime) {
+fn statement(account: Account, appeal: Appeal, now: WallTime) {
   ui.separator()
-  ui.text(wording.bill(sponsor), style: Style { bold: true })
-  for index, progress in sponsor.offers {
+  ui.text(wording.bill(account), style: Style { bold: true })
+  for index, progress in account.offers {
     ui.row(gap: 2, padding: (2, 0), () => {
       ui.text(wording.full_terms(progress.offer, appeal, :named), width: :fill)
-      (status, style) = status_of(sponsor, index, appeal, now)
+      (status, style) = status_of(account, index, appeal, now)
       ui.label(status, style: style)
     })
   }

@@ -42,7 +42,7 @@ fn reasons_to_wait(pledges: [Pledge]) -> List<Text> {
   })
 }
 
-fn statement_name(sponsor: Size) -> Text { "sponsor-{sponsor + 1}.txt" }
+fn statement_name(sponsor_index: Size) -> Text { "sponsor-{sponsor_index + 1}.txt" }
 
 // The folder is filled under another name, and takes its own only if that's still free.
 fn save(night: Night, folder: Path) {

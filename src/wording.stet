@@ -70,17 +70,17 @@ pub fn full_terms(terms: Offer, appeal: Appeal, people: People) -> Text {
   text
 }
 
-pub fn bill(sponsor: Account) -> Text {
-  limit: Text = if sponsor.cap is some(cap) { " of at most {dollars(cap)}" } else { "" }
-  "{sponsor.name} pays {dollars(sponsor.paid)}{limit}"
+pub fn bill(account: Account) -> Text {
+  limit: Text = if account.cap is some(cap) { " of at most {dollars(cap)}" } else { "" }
+  "{account.name} pays {dollars(account.paid)}{limit}"
 }
 
-pub fn status(sponsor: Account, progress: Progress, appeal: Appeal, now: WallTime) -> Text {
+pub fn status(account: Account, progress: Progress, appeal: Appeal, now: WallTime) -> Text {
   paid = dollars(progress.paid)
-  match sponsor.status(progress, now) {
+  match account.status(progress, now) {
     :upcoming(start) => "Starts {soon(start, appeal, now)}"
     :open => {
-      left = "{dollars(sponsor.left(progress))} left"
+      left = "{dollars(account.left(progress))} left"
       if progress.offer.scope.until is some(end) {
         "{left}, ends {soon(end, appeal, now)}"
       } else {
