@@ -142,7 +142,7 @@ pub spec fn Account.is_spent(self) -> Bool { @cap is some(most) and @paid == mos
 pub fn Account.new(sponsor: Sponsor) -> Account {
   claim result.paid == 0 and result.follows(sponsor, [])
 
-  offers = sponsor.offers.map(terms => Progress { offer: terms, donors: Donors.new() })
+  offers = sponsor.offers.map(offer => Progress { offer, donors: Donors.new() })
   Account { name: sponsor.name, cap: sponsor.cap, offers }
 }
 

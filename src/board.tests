@@ -121,13 +121,13 @@ test "the board's figures agree with the model, for any list" (
 
   gifts = model.counted(rows, second)
   var totals = List.filled(3, Money(0)), gift_lines = List<Text>()
-  for index, given in gifts {
+  for index, gift in gifts {
     unlocked = model.unlocked_by(appeal.sponsors, gifts, index)
-    totals[given.cause] += given.amount + unlocked
+    totals[gift.cause] += gift.amount + unlocked
     extra: Text = if unlocked > 0 { " and unlocked {dollars(unlocked)}" } else { "" }
     gift_lines.push(
-      "{given.donor else "Someone"} gave {dollars(given.amount)} to "
-        + "{model.cause_names[given.cause]}{extra}"
+      "{gift.donor else "Someone"} gave {dollars(gift.amount)} to "
+        + "{model.cause_names[gift.cause]}{extra}"
     )
   }
 

@@ -45,18 +45,18 @@ test "a spreadsheet can read an accented name, and won't run one as a formula" {
 fn expected_donors(small: [SmallRow]) -> List<List<Text>> {
   sound = List
     .filled_by(small.size, index => (index + 2, small[index]))
-    .filter_map(((number, row)) => if row is :sound(given) { some((number, given)) } else { none })
+    .filter_map(((number, row)) => if row is :sound(gift) { some((number, gift)) } else { none })
   var expected = List<List<Text>>()
-  for (number, first) in sound.sorted_by(((_, given)) => given.at) {
-    own = sound.filter(((other, given)) => {
-      other == number or (first.donor is not none and given.donor == first.donor)
+  for (number, first) in sound.sorted_by(((_, gift)) => gift.at) {
+    own = sound.filter(((other, gift)) => {
+      other == number or (first.donor is not none and gift.donor == first.donor)
     })
 
     name: Text = first.donor.map(n => "donor {n}") else "Anonymous"
     var cells: List<Text> = [name, own.map(((other, _)) => "{other}").join(" ")]
-    cells.push(Money.units(own.sum(((_, given)) => Int(given.cents))).text())
+    cells.push(Money.units(own.sum(((_, gift)) => Int(gift.cents))).text())
     for cause in 0..cause_names.size {
-      cents = own.sum(((_, given)) => if given.cause == cause { Int(given.cents) } else { 0 })
+      cents = own.sum(((_, gift)) => if gift.cause == cause { Int(gift.cents) } else { 0 })
       cells.push(Money.units(cents).text())
     }
 

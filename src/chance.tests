@@ -6,8 +6,8 @@ const scale = 20
 
 fn account_at(now: WallTime, small: SmallSponsor, earlier: [SmallGift], times: Int) -> Account {
   var account = Account.new(model.appeal_of([small], times).sponsors[0])
-  for given in earlier.map(given => given.full(times)) {
-    if given.at <= now { _ = account.add(given) }
+  for gift in earlier.map(gift => gift.full(times)) {
+    if gift.at <= now { _ = account.add(gift) }
   }
 
   account

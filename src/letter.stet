@@ -8,21 +8,21 @@ import ./statement { Line, Statement }
 import ./wording
 
 // The statement has to be for the gifts of this night.
-pub fn text(made: Statement, night: Night) -> Text {
+pub fn text(statement: Statement, night: Night) -> Text {
   appeal = night.appeal
   var letter = ""
   add_line(edit letter, appeal.title)
   add_line(edit letter, "{appeal.date}")
   add_line(edit letter, "")
-  add_line(edit letter, wording.bill(made.account))
-  for cause, part in made.by_cause {
+  add_line(edit letter, wording.bill(statement.account))
+  for cause, part in statement.by_cause {
     if part > 0 {
       add_line(edit letter, "  {dollars(part)} to {appeal.causes[cause].name}")
     }
   }
 
-  for index, item in made.items {
-    progress = made.account.offers[index]
+  for index, item in statement.items {
+    progress = statement.account.offers[index]
     terms = wording.full_terms(progress.offer, appeal, :counted)
     add_line(edit letter, "")
     add_line(edit letter, "{terms}: paid {dollars(item.paid)}")
@@ -42,10 +42,10 @@ fn add_line(edit letter: Text, line: Str) {
 fn payment(line: Line, night: Night) -> Text {
   arrival = night.arrivals[line.gift]
   row = night.pledges[arrival.pledge].row.number
-  given = arrival.gift
-  cause = night.appeal.causes[given.cause].name
+  gift = arrival.gift
+  cause = night.appeal.causes[gift.cause].name
   reason: Text = if line.cut is some(cut) { " ({cut.words})" } else { "" }
-  "Row {row}, {given.at.with_date()}, {cause}, gift of {dollars(given.amount)}: "
+  "Row {row}, {gift.at.with_date()}, {cause}, gift of {dollars(gift.amount)}: "
     + "paid {dollars(line.paid)}{reason}"
 }
 

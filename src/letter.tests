@@ -113,8 +113,8 @@ test "a statement is the same whatever the donors are called, and whoever else s
 ) {
   var appeal = appeal_of(others + [own]), renamed = rows_of(small)
   for index in 0..others.size { appeal.sponsors[index].name = "Rival" }
-  for edit terms in appeal.sponsors[others.size].offers {
-    if edit terms.scope.donors is some(roster) {
+  for edit offer in appeal.sponsors[others.size].offers {
+    if edit offer.scope.donors is some(roster) {
       roster = Roster.new(roster.names.map(name => name.replace("donor", "Someone")))
     }
   }

@@ -90,7 +90,7 @@ fn write_statements(options: Options, folder: Path) {
 fn report(message: Str) -> u8 { io.report(1, "thermometer: {system.unquoted_line(message)}") }
 
 fn report_unsettled(unsettled: Unsettled) -> u8 {
-  for row in unsettled.rows { io.print_error(printf.replace_control_chars(row)) }
+  for reason in unsettled.reasons { io.print_error(printf.replace_control_chars(reason)) }
   report("nothing was written, since a missing gift can change what later ones drew")
 }
 

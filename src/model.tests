@@ -75,7 +75,7 @@ pub fn appeal_of(small: [SmallSponsor], scale: Int = 1) -> Appeal {
   sponsors = small.map(sponsor => Sponsor {
     name: "Bank",
     cap: sponsor.cap.map(cents => amount(3 * scale * cents)),
-    offers: sponsor.offers.map(terms => terms.full(scale)),
+    offers: sponsor.offers.map(offer => offer.full(scale)),
   })
 
   causes = cause_names.map(name => Cause { name, goal: 1 })
@@ -95,9 +95,9 @@ pub fn rows_of(small: [SmallRow]) -> List<Row> {
   List.filled_by(small.size, index => Row {
     number: index + 2,
     cells: match small[index] {
-      :sound(given) => given.cells()
-      :withdrawn(given) => Cells { ..given.cells(), amount: "0" }
-      :misspelled(given) => Cells { ..given.cells(), cause: "Rof" }
+      :sound(gift) => gift.cells()
+      :withdrawn(gift) => Cells { ..gift.cells(), amount: "0" }
+      :misspelled(gift) => Cells { ..gift.cells(), cause: "Rof" }
     },
   })
 }
@@ -107,32 +107,32 @@ pub fn counted(small: [SmallRow], now: Second) -> List<Gift> {
   var gifts = List<Gift>()
   for second in 0..=now {
     for row in small {
-      if row is :sound(given) and given.at == second { gifts.push(given.full()) }
+      if row is :sound(gift) and gift.at == second { gifts.push(gift.full()) }
     }
   }
 
   gifts
 }
 
-fn covers(scope: Scope, given: Gift) -> Bool {
-  (scope.cause else given.cause) == given.cause
-    and (scope.min_gift else given.amount) <= given.amount
-    and (scope.from else given.at) <= given.at
-    and given.at < (scope.until else (given.at + 1))
-    and (scope.donors?.names.any(name => given.donor == name) else true)
+fn covers(scope: Scope, gift: Gift) -> Bool {
+  (scope.cause else gift.cause) == gift.cause
+    and (scope.min_gift else gift.amount) <= gift.amount
+    and (scope.from else gift.at) <= gift.at
+    and gift.at < (scope.until else (gift.at + 1))
+    and (scope.donors?.names.any(name => gift.donor == name) else true)
 }
 
-fn cents_earned(terms: Offer, gifts: [Gift]) -> Int {
-  covered = gifts.filter(given => covers(terms.scope, given))
-  people = Set.of(covered.filter_map(given => given.donor)).size
-    + covered.count(given => given.donor is none)
-  match terms.reward {
-    :share(percent, per_gift) => covered.sum(given => {
-      min(given.amount.units * percent / 100, per_gift?.units else Int.max_value())
+fn cents_earned(offer: Offer, gifts: [Gift]) -> Int {
+  covered = gifts.filter(gift => covers(offer.scope, gift))
+  people =
+    Set.of(covered.filter_map(gift => gift.donor)).size + covered.count(gift => gift.donor is none)
+  match offer.reward {
+    :share(percent, per_gift) => covered.sum(gift => {
+      min(gift.amount.units * percent / 100, per_gift?.units else Int.max_value())
     })
-    :bonus(:donors(count)) => if people >= count { terms.cap.units } else { 0 }
-    :bonus(:total(total)) => if covered.sum(given => given.amount) >= total {
-      terms.cap.units
+    :bonus(:donors(count)) => if people >= count { offer.cap.units } else { 0 }
+    :bonus(:total(total)) => if covered.sum(gift => gift.amount) >= total {
+      offer.cap.units
     } else {
       0
     }
@@ -141,7 +141,7 @@ fn cents_earned(terms: Offer, gifts: [Gift]) -> Int {
 
 // A sponsor's bill, worked out from the whole list at once.
 pub fn owed(sponsor: Sponsor, gifts: [Gift]) -> Money {
-  cents = sponsor.offers.sum(terms => min(cents_earned(terms, gifts), terms.cap.units))
+  cents = sponsor.offers.sum(offer => min(cents_earned(offer, gifts), offer.cap.units))
   Money.units(min(cents, sponsor.cap?.units else cents))
 }
 
@@ -156,18 +156,18 @@ pub data Payment { offer: Size, gift: Size, amount: Money, cut: Text? }
 // The lines of all of a sponsor's offers, in the order that they're paid.
 pub fn payments(sponsor: Sponsor, gifts: [Gift]) -> List<Payment> {
   var made = List<Payment>()
-  for position, given in gifts {
-    for index, terms in sponsor.offers {
+  for position, gift in gifts {
+    for index, offer in sponsor.offers {
       var uncut = 0, limits = List<(Text, Int)>()
-      if terms.reward is :share(percent, per_gift) {
-        if covers(terms.scope, given) { uncut = given.amount.units * percent / 100 }
+      if offer.reward is :share(percent, per_gift) {
+        if covers(offer.scope, gift) { uncut = gift.amount.units * percent / 100 }
         if per_gift is some(most) { limits.push(("limit per gift", most.units)) }
       } else {
-        uncut = cents_earned(terms, gifts[..position + 1]) - cents_earned(terms, gifts[..position])
+        uncut = cents_earned(offer, gifts[..position + 1]) - cents_earned(offer, gifts[..position])
       }
 
       spent = made.filter(paid => paid.offer == index).sum(paid => paid.amount.units)
-      limits.push(("offer's cap", terms.cap.units - spent))
+      limits.push(("offer's cap", offer.cap.units - spent))
       if sponsor.cap is some(most) {
         limits.push(("sponsor's cap", most.units - made.sum(paid => paid.amount.units)))
       }
@@ -177,7 +177,7 @@ pub fn payments(sponsor: Sponsor, gifts: [Gift]) -> List<Payment> {
         if most < cents { (cents, cut) = (most, name) }
       }
 
-      if cents > 0 or (terms.reward is :bonus(_) and uncut > 0) {
+      if cents > 0 or (offer.reward is :bonus(_) and uncut > 0) {
         made.push(Payment { offer: index, gift: position, amount: Money.units(cents), cut })
       }
     }

@@ -77,8 +77,8 @@ pub spec fn Night.is_current(self, now: WallTime) -> Bool {
 // A sound row counts from its time on, and no other row ever does.
 spec fn stands_as(standing: Standing, row: Row, appeal: Appeal, now: WallTime) -> Bool {
   match standing {
-    :counted(given) => pledged_in(row, appeal) == given and given.at <= now
-    :waiting(given) => pledged_in(row, appeal) == given and now < given.at
+    :counted(gift) => pledged_in(row, appeal) == gift and gift.at <= now
+    :waiting(gift) => pledged_in(row, appeal) == gift and now < gift.at
     :withdrawn | :faulty(_) => pledged_in(row, appeal) is none
   }
 }
@@ -96,11 +96,11 @@ pub fn Night.new(take appeal: Appeal, rows: [Row], now: WallTime) -> Night {
   pledges = rows.map(row => Pledge { row, standing: standing_of(row, appeal, now) })
   arrivals = arrivals_of(pledges)
   gifts = arrivals.map(arrival => arrival.gift)
-  totals = Tally.new(appeal, gifts)
+  tally = Tally.new(appeal, gifts)
   Night {
     appeal,
     pledges,
-    tally: totals,
+    tally,
     donor_count: count_donors(gifts),
     median_gift: median_of(arrivals),
     arrivals,
@@ -119,8 +119,8 @@ fn arrivals_of(pledges: [Pledge]) -> List<Arrival> {
       every earlier in 0..later { arrivals[earlier].pledge < arrivals[later].pledge }
     }
 
-    :counted(counted) = pledge.standing else continue
-    arrivals.push(Arrival { gift: counted, pledge: index })
+    :counted(gift) = pledge.standing else continue
+    arrivals.push(Arrival { gift, pledge: index })
   }
 
   // The sort is stable, so gifts that have the same time stay in the list's order.
@@ -132,10 +132,10 @@ fn count_donors(gifts: [Gift]) -> Size {
   claim result == covered_donors(Scope {}, gifts)
 
   var donors = Donors.new()
-  for index, given in gifts {
+  for index, gift in gifts {
     invariant donors.follows(Scope {}, gifts[..index])
 
-    donors.add(given)
+    donors.add(gift)
   }
 
   donors.count
@@ -181,8 +181,8 @@ pub fn Night.holds_at(self, now: WallTime) -> Bool {
   }
 
   @pledges.all(pledge => match pledge.standing {
-    :counted(given) => given.at <= now
-    :waiting(given) => now < given.at
+    :counted(gift) => gift.at <= now
+    :waiting(gift) => now < gift.at
     :withdrawn | :faulty(_) => true
   })
 }
@@ -192,8 +192,8 @@ fn standing_of(row: Row, appeal: Appeal, now: WallTime) -> Standing {
 
   if row.overflow is some(overflow) { return :faulty(overflow.reason()) }
   pledged = read_gift(row.cells, appeal) catch e { return :faulty(e.message) }
-  given = pledged else return :withdrawn
-  if given.at <= now { :counted(given) } else { :waiting(given) }
+  gift = pledged else return :withdrawn
+  if gift.at <= now { :counted(gift) } else { :waiting(gift) }
 }
 
 // Returns none for an amount of 0, which is how a pledge is withdrawn.

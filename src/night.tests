@@ -98,9 +98,7 @@ test "a pledge that's typed on the 12-hour clock never goes ahead of its real ti
   hour = each(0..24)
   typed = clock_with((hour + 11) % 12 + 1, clock)
   standing = night_of([], ["{typed},Ann,5,Roof"]).pledges[0].standing
-  if standing is :counted(given) | :waiting(given) {
-    expect given.at >= at(clock_with(hour, clock))
-  }
+  if standing is :counted(gift) | :waiting(gift) { expect gift.at >= at(clock_with(hour, clock)) }
 }
 
 test "a pledge has the time that was typed, if that has its date or is from 13:00 to 04:59" (

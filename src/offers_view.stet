@@ -51,11 +51,11 @@ pub fn brief_rows(
 pub fn page(night: Night, now: WallTime) {
   ui.scroll("offers", () => {
     if night.tally.accounts.is_empty() { ui.label("There are no sponsors yet.") }
-    for account in night.tally.accounts { statement(account, night.appeal, now) }
+    for account in night.tally.accounts { account_in_full(account, night.appeal, now) }
   })
 }
 
-fn statement(account: Account, appeal: Appeal, now: WallTime) {
+fn account_in_full(account: Account, appeal: Appeal, now: WallTime) {
   ui.separator()
   ui.text(wording.bill(account), style: Style { bold: true })
   for index, progress in account.offers {

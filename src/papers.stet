@@ -18,8 +18,8 @@ pub fn write(night: Night, folder: Path) -> List<Text> {
     night.pledges.all(pledge => pledge.standing is :counted(_) | :withdrawn)
   }
 
-  rows = reasons_to_wait(night.pledges)
-  if not rows.is_empty() { fail Unsettled { rows } }
+  reasons = reasons_to_wait(night.pledges)
+  if not reasons.is_empty() { fail Unsettled { reasons } }
   save(night, folder) catch e {
     fail Problem { message: "can't write the papers: {e.operator_message()}" }
   }
@@ -30,14 +30,14 @@ pub fn write(night: Night, folder: Path) -> List<Text> {
   })
 }
 
-// The rows that don't count yet, each with its reason.
-pub data Unsettled { rows: List<Text> }
+// Has a message for each row that doesn't count yet.
+pub data Unsettled { reasons: List<Text> }
 
 // One missing gift can change what every later gift drew.
 fn reasons_to_wait(pledges: [Pledge]) -> List<Text> {
   pledges.filter_map(pledge => match pledge.standing {
     :faulty(reason) => some("row {pledge.row.number} is to fix: {reason}")
-    :waiting(given) => some("row {pledge.row.number} is dated later: {given.at.with_date()}")
+    :waiting(gift) => some("row {pledge.row.number} is dated later: {gift.at.with_date()}")
     :counted(_) | :withdrawn => none
   })
 }
@@ -56,8 +56,8 @@ fn save(night: Night, folder: Path) {
 
   file_trees.save_tree_with(folder, options, (edit tree) => {
     for index, sponsor in appeal.sponsors {
-      made = Statement.new(sponsor, appeal.causes.size, gifts)
-      add_paper(edit tree, statement_name(index), letter.text(made, night))
+      statement = Statement.new(sponsor, appeal.causes.size, gifts)
+      add_paper(edit tree, statement_name(index), letter.text(statement, night))
     }
 
     add_paper(edit tree, "causes.csv", books.causes_table(night))

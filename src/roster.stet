@@ -4,12 +4,12 @@ import ./problem { Problem }
 
 // The same for every spelling of one person's name, and none if the name stands for nobody.
 pub fn donor_key(name: Str) -> Text? {
-  words = unicode.words(without_punctuation(name))
+  words = unicode.words(without_apostrophes_or_full_stops(name))
   key = without_latin_accents(unicode.name_key(words.join(" ")))
   if key is "" | "anon" | "anonymous" { none } else { key }
 }
 
-fn without_punctuation(name: Str) -> Text {
+fn without_apostrophes_or_full_stops(name: Str) -> Text {
   var kept = ""
   for character in name.chars {
     if character is not '\'' | '‘' | '’' | '.' { kept.push_char(character) }

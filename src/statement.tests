@@ -40,13 +40,13 @@ test "a bonus has one line, even if the sponsor's cap left nothing" {
 
 test "a statement has the model's lines, and they add up to each cause's part and to the bill" (
   small: SmallSponsor,
-  given: List<SmallGift>,
+  small_gifts: List<SmallGift>,
 ) {
   sponsor = appeal_of([small]).sponsors[0]
-  gifts = given.map(next => next.full())
-  made = Statement.new(sponsor, cause_names.size, gifts)
+  gifts = small_gifts.map(gift => gift.full())
+  statement = Statement.new(sponsor, cause_names.size, gifts)
   expected = model.payments(sponsor, gifts)
-  for index, item in made.items {
+  for index, item in statement.items {
     expect item.lines.map(line => (line.gift, line.paid, line.cut.map(cut => "{cut.words}")))
       == expected
         .filter(paid => paid.offer == index)
@@ -54,11 +54,12 @@ test "a statement has the model's lines, and they add up to each cause's part an
     expect item.paid == item.lines.sum(line => line.paid)
   }
 
-  for cause, part in made.by_cause {
+  for cause, part in statement.by_cause {
     expect part == expected.filter(paid => gifts[paid.gift].cause == cause).sum(paid => paid.amount)
   }
 
   bill = model.owed(sponsor, gifts)
-  expect made.account.paid == bill and made.by_cause.sum() == bill
-  expect made.items.size == sponsor.offers.size and made.items.sum(item => item.paid) == bill
+  expect statement.account.paid == bill and statement.by_cause.sum() == bill
+  expect statement.items.size == sponsor.offers.size
+    and statement.items.sum(item => item.paid) == bill
 }

@@ -11,12 +11,12 @@ test "a tally agrees with the model to the cent" (
     == appeal.sponsors.map(sponsor => model.owed(sponsor, gifts))
 
   var funds = List.filled(3, Fund {})
-  for index, given in gifts {
+  for index, gift in gifts {
     unlocked = model.unlocked_by(appeal.sponsors, gifts, index)
     expect tally.unlocked[index] == unlocked
-    expect Tally.new(appeal, gifts[..index]).would_unlock(given) == unlocked
-    funds[given.cause].given += given.amount
-    funds[given.cause].matched += unlocked
+    expect Tally.new(appeal, gifts[..index]).would_unlock(gift) == unlocked
+    funds[gift.cause].given += gift.amount
+    funds[gift.cause].matched += unlocked
   }
 
   expect tally.funds == funds

@@ -35,13 +35,13 @@ pub fn draw(edit frame: Frame, fund: Fund, goal: Amount, color: Color) {
   frame.put(left - 1, rows + 1, "▄{"█".repeat(bore + 2)}▄", mercury)
   frame.put(left - 1, rows + 2, "▀{"█".repeat(bore + 2)}▀", mercury)
 
-  given = height_of(fund.given, goal, u16(rows))
-  total = height_of(fund.total(), goal, u16(rows))
+  given_height = height_of(fund.given, goal, u16(rows))
+  total_height = height_of(fund.total(), goal, u16(rows))
   for step in 0..rows {
-    level = (total - 8 * step).clamp(0, 8)
+    level = (total_height - 8 * step).clamp(0, 8)
 
     // A row has one color, which goes to whoever filled most of it.
-    is_matched = 2 * (given - 8 * step) < level
+    is_matched = 2 * (given_height - 8 * step) < level
     fill = if is_matched and level == 8 { matched_fill } else { levels[level] }
     frame.put(left, rows - step, "│{" ".repeat(bore)}├", glass)
     frame.put(left + 1, rows - step, fill.repeat(bore), if is_matched { gold } else { mercury })

@@ -44,10 +44,10 @@ fn whose(roster: Roster, people: People) -> Text {
   }
 }
 
-pub fn headline(terms: Offer, appeal: Appeal, people: People) -> Text {
-  var which = conditions(terms.scope, appeal)
-  if terms.scope.donors is some(roster) { which += " by {whose(roster, people)}" }
-  match terms.reward {
+pub fn headline(offer: Offer, appeal: Appeal, people: People) -> Text {
+  var which = conditions(offer.scope, appeal)
+  if offer.scope.donors is some(roster) { which += " by {whose(roster, people)}" }
+  match offer.reward {
     :share(percent, per_gift) => {
       verb: Text = match percent {
         100 => "Doubles"
@@ -58,15 +58,15 @@ pub fn headline(terms: Offer, appeal: Appeal, people: People) -> Text {
       limit: Text = if per_gift is some(most) { ", adding up to {dollars(most)} each" } else { "" }
       "{verb} gifts{which}{limit}"
     }
-    :bonus(:donors(count)) => "{dollars(terms.cap)} at the {ordinal(count)} donor{which}"
-    :bonus(:total(total)) => "{dollars(terms.cap)} at {dollars(total)} in gifts{which}"
+    :bonus(:donors(count)) => "{dollars(offer.cap)} at the {ordinal(count)} donor{which}"
+    :bonus(:total(total)) => "{dollars(offer.cap)} at {dollars(total)} in gifts{which}"
   }
 }
 
-pub fn full_terms(terms: Offer, appeal: Appeal, people: People) -> Text {
-  var text = headline(terms, appeal, people)
-  if terms.scope.from is some(start) { text += ", from {start.written(appeal.date)}" }
-  if terms.scope.until is some(end) { text += ", until {end.written(appeal.date)}" }
+pub fn full_terms(offer: Offer, appeal: Appeal, people: People) -> Text {
+  var text = headline(offer, appeal, people)
+  if offer.scope.from is some(start) { text += ", from {start.written(appeal.date)}" }
+  if offer.scope.until is some(end) { text += ", until {end.written(appeal.date)}" }
   text
 }
 

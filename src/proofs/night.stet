@@ -77,7 +77,7 @@ spec fn is_unlisted(sponsors: [Sponsor], next: Gift) -> Bool {
 }
 
 proof fn new_name_loses_nothing(sponsors: [Sponsor], gifts: [Gift], next: Gift) {
-  require next.donor is none or every given in gifts { given.donor != next.donor }
+  require next.donor is none or every gift in gifts { gift.donor != next.donor }
 
   spec unnamed = Gift { ..next, donor: none }
   claim unlocks(sponsors, gifts, next) >= unlocks(sponsors, gifts, unnamed)

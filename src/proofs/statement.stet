@@ -3,21 +3,22 @@ part of statement
 
 // **For each cause, the statements' amounts add up to what the board has from sponsors.**
 pub proof fn statements_fill_funds(
-  made: [Statement],
-  totals: Tally,
+  statements: [Statement],
+  tally: Tally,
   appeal: Appeal,
   gifts: [Gift],
   cause: Size,
 ) {
-  require totals.follows(appeal, gifts), cause < appeal.causes.size
-  require made.size == appeal.sponsors.size
+  require tally.follows(appeal, gifts), cause < appeal.causes.size
+  require statements.size == appeal.sponsors.size
   require every at, sponsor in appeal.sponsors {
-    made[at].follows(sponsor, appeal.causes.size, gifts)
+    statements[at].follows(sponsor, appeal.causes.size, gifts)
   }
 
-  claim made.sum(one => one.by_cause[cause].units) == totals.funds[cause].matched.units
+  claim statements.sum(statement => statement.by_cause[cause].units)
+    == tally.funds[cause].matched.units
 
-  parts_add_up(cause, appeal.sponsors, gifts, totals.unlocked)
+  parts_add_up(cause, appeal.sponsors, gifts, tally.unlocked)
 }
 
 proof fn parts_add_up(cause: Int, sponsors: [Sponsor], gifts: [Gift], unlocked: [Money]) {
