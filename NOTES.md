@@ -82,7 +82,8 @@ These are the ones that neither SPEC.md nor README.md gives.
   digits, with or without cents (`500`, `500.5` or `500.50`).
 
 ### Saving a pledge
-- A new pledge's time is that of the first try to save it. If that's refused, the form shows the time.
+- A new pledge's time is that of the first try to save it, with its date if it needs one. If that try
+  is refused, the form shows the time.
 - A correction keeps its row, its other columns and, unless that's what is corrected, its time. It's
   refused if someone else has changed or moved that row since it was opened.
 - A correction removes any cells beyond the headings. The form shows those that aren't blank, and both
